@@ -1,0 +1,84 @@
+// Shapes on the ground, and the distances between them. Lengths are in meters, x runs east and y
+// runs north. A heading is in radians, counterclockwise from east.
+import vectors { Vec2 }
+
+pub type Point = Vec2<F64>
+
+pub fn point(x: F64, y: F64) -> Point { Vec2 { x, y } }
+
+// Returns the unit vector for a heading.
+pub fn toward(heading: F64) -> Point { point(heading.cos(), heading.sin()) }
+
+// All the ground within `radius` of a rectangle. A length of fence is a rectangle with no width,
+// and a post is one with nothing but a radius.
+pub data Shape {
+  center: Point,
+  axis: Point,  // a unit vector along the length
+  half_length: F64,
+  half_width: F64,
+  radius: F64 = 0.0,
+}
+
+// Returns the rectangle that starts with the middle of one end at `end`, and runs along `axis`.
+pub fn Shape.rectangle(end: Point, axis: Point, length: F64, width: F64) -> Shape {
+  half_length = length / 2.0
+  Shape { center: end + axis * half_length, axis, half_length, half_width: width / 2.0 }
+}
+
+pub fn Shape.circle(center: Point, radius: F64) -> Shape {
+  Shape { center, axis: point(1.0, 0.0), half_length: 0.0, half_width: 0.0, radius }
+}
+
+pub fn Shape.segment(from: Point, to: Point) -> Shape {
+  axis = (to - from).normalize() else return Shape.circle(from, 0.0)
+  Shape.rectangle(from, axis, (to - from).length(), 0.0)
+}
+
+// Returns the rectangle's corners in order around it, beginning with the two at its starting end.
+pub fn Shape.corners(self) -> [Point; 4] {
+  along = @axis * @half_length
+  across = @axis.perpendicular() * @half_width
+  near = @center - along
+  far = @center + along
+  [near + across, near - across, far - across, far + across]
+}
+
+// Returns the distance to a spot, which is 0 if the shape covers it.
+pub fn Shape.distance_to(self, spot: Point) -> F64 {
+  max(@rectangle_distance_to(spot) - @radius, 0.0)
+}
+
+// Returns the distance between two shapes, which is 0 if they touch or overlap.
+pub fn Shape.gap(self, other: Shape) -> F64 {
+  if not @has_side_facing(other) and not other.has_side_facing(self) { return 0.0 }
+
+  // Two rectangles that are apart are closest at a corner of one of them.
+  var nearest = F64.infinity()
+  for corner in other.corners() { nearest = min(nearest, @rectangle_distance_to(corner)) }
+  for corner in @corners() { nearest = min(nearest, other.rectangle_distance_to(corner)) }
+  max(nearest - @radius - other.radius, 0.0)
+}
+
+// Says whether another rectangle is wholly inside this one.
+pub fn Shape.encloses(self, other: Shape) -> Bool {
+  other.corners().all(corner => @rectangle_distance_to(corner) == 0.0)
+}
+
+fn Shape.rectangle_distance_to(self, spot: Point) -> F64 {
+  offset = spot - @center
+  past_end = max(@axis.dot(offset).abs() - @half_length, 0.0)
+  past_side = max(@axis.cross(offset).abs() - @half_width, 0.0)
+  (past_end * past_end + past_side * past_side).sqrt()
+}
+
+// Says whether the other rectangle is wholly beyond one of this one's four sides.
+fn Shape.has_side_facing(self, other: Shape) -> Bool {
+  offset = other.center - @center
+  @axis.dot(offset).abs() > @half_length + other.half_extent(@axis)
+    or @axis.cross(offset).abs() > @half_width + other.half_extent(@axis.perpendicular())
+}
+
+// Returns how far the rectangle reaches from its center along a unit vector.
+fn Shape.half_extent(self, direction: Point) -> F64 {
+  @half_length * @axis.dot(direction).abs() + @half_width * @axis.cross(direction).abs()
+}
