@@ -1,0 +1,64 @@
+// Rigs for the tests of several modules.
+import random
+import ./geometry { point }
+import ./rigs { Axle, Body, Pose, Rig, Trailer }
+
+// A rigid truck, with no trailer.
+pub fn truck() -> Rig {
+  Rig {
+    name: "truck",
+    tractor: Body { wheelbase: 6.0, width: 2.5, front_overhang: 1.0, rear_overhang: 1.0 },
+    steering_limit: F64(40).to_radians(),
+    trailers: [],
+  }
+}
+
+pub fn trailer(wheelbase: F64, hitch_offset: F64) -> Trailer {
+  Trailer {
+    body: Body { wheelbase, width: 2.6, front_overhang: 1.0, rear_overhang: wheelbase / 4.0 },
+    hitch_offset,
+    hitch_limit: F64(70).to_radians(),
+  }
+}
+
+// A tractor with one trailer, which is 16 m long.
+pub fn semi() -> Rig {
+  Rig { ..truck(), name: "semi", trailers: [trailer(12.0, 0.5)] }
+}
+
+// Two trailers with a dolly between them.
+pub fn double() -> Rig {
+  trailers: List<Trailer> = [trailer(9.0, 0.5), trailer(2.0, -2.0), trailer(9.0, 0.0)]
+  Rig { ..truck(), name: "double", trailers }
+}
+
+// Returns a rig that stands straight and faces east, with the tractor's rear axle at the origin.
+pub fn at_origin(rig: Rig) -> Pose { rig.straight_pose(Axle(point(0.0, 0.0), 0.0)) }
+
+pub fn between(edit rng: random.Rng, low: F64, high: F64) -> F64 {
+  low + rng.float() * (high - low)
+}
+
+// Returns a rig of any proportions, with up to three trailers.
+pub fn random_rig(edit rng: random.Rng) -> Rig {
+  var rig = Rig { ..truck(), tractor: random_body(edit rng) }
+  for _ in 0..rng.below(4) {
+    body = random_body(edit rng)
+    rig.trailers.push(Trailer {
+      body,
+      hitch_offset: between(edit rng, -4.0, 0.9),
+      hitch_limit: 1.5,
+    })
+  }
+
+  rig
+}
+
+fn random_body(edit rng: random.Rng) -> Body {
+  Body {
+    wheelbase: between(edit rng, 1.0, 13.0),
+    width: between(edit rng, 1.0, 4.0),
+    front_overhang: between(edit rng, 0.0, 3.0),
+    rear_overhang: between(edit rng, 0.0, 6.0),
+  }
+}
