@@ -1,0 +1,92 @@
+// The line that a rig tries to follow: straight runs between waypoints, joined by arcs.
+import ./geometry { Point, toward }
+
+// An arc at a sharper corner would pass nowhere near its waypoint.
+const sharpest_corner = F64(136).to_radians()
+
+// Waypoints that are closer than this, in meters, are one place, with no direction between them.
+const same_place = 0.01
+
+pub data Station { at: Point, facing: Point }
+
+// A straight run or an arc, which begins `start` meters along its course.
+type Piece { start: F64, from: Station, curvature: F64 }
+
+pub type Course { pieces: List<Piece> = [], pub readonly length: F64 = 0.0 }
+
+// Rounds each corner to `radius`, or to less where the runs beside it are too short for that.
+// Returns none if the waypoints double back.
+pub fn Course.through(waypoints: [Point], radius: F64) -> Course? {
+  points = without_repeats(waypoints)
+  runs = List.filled_by(points.size - 1, index => points[index + 1] - points[index])
+  turns = List.filled_by(points.size, index => {
+    if 0 < index < runs.size { angle_between(runs[index - 1], runs[index]) } else { 0.0 }
+  })
+
+  if turns.any(turn => turn.abs() >= sharpest_corner) { return none }
+
+  cuts = corner_cuts(runs, turns, radius)
+  var course = Course {}
+  for index, run in runs {
+    facing = run / run.length()
+    (cut, turn) = (cuts[index + 1], turns[index + 1])
+    straight = max(run.length() - cuts[index] - cut, 0.0)  // Rounding can take it just below 0.
+    course.add(Station { at: points[index] + facing * cuts[index], facing }, 0.0, straight)
+    if cut > 1e-9 {
+      curvature = (turn / 2.0).tan() / cut
+      start = Station { at: points[index + 1] - facing * cut, facing }
+      course.add(start, curvature, turn / curvature)
+    }
+  }
+
+  course
+}
+
+// Returns the place that's `distance` meters along. Past its end, a course goes straight on.
+pub fn Course.station(self, distance: F64) -> Station {
+  require distance >= 0.0, @length > 0.0
+
+  piece = @pieces[@pieces.partition_point(other => other.start <= distance) - 1]
+  Station { at, facing } = piece.from
+  along = distance - piece.start
+  if piece.curvature == 0.0 { return Station { at: at + facing * along, facing } }
+
+  half_turn = toward(along * piece.curvature / 2.0)
+  chord = facing.rotate(half_turn)
+  Station {
+    at: at + chord * (2.0 * half_turn.y / piece.curvature),
+    facing: chord.rotate(half_turn),
+  }
+}
+
+fn Course.add(edit self, from: Station, curvature: F64, length: F64) {
+  @pieces.push(Piece { start: @length, from, curvature })
+  @length += length
+}
+
+// Returns how much the arc at each point takes from the runs on either side of it.
+fn corner_cuts(runs: [Point], turns: [F64], radius: F64) -> List<F64> {
+  wanted = turns.map(turn => radius * (turn.abs() / 2.0).tan())
+  var cuts = copy wanted
+  for index, run in runs {
+    both = wanted[index] + wanted[index + 1]
+    if both <= run.length() { continue }
+    for end in [index, index + 1] {
+      cuts[end] = min(cuts[end], wanted[end] * run.length() / both)
+    }
+  }
+
+  cuts
+}
+
+fn angle_between(from: Point, to: Point) -> F64 { from.cross(to).atan2(from.dot(to)) }
+
+fn without_repeats(waypoints: [Point]) -> List<Point> {
+  var points = List<Point>()
+  for waypoint in waypoints {
+    if points.last() is some(last) and (waypoint - last).length() < same_place { continue }
+    points.push(waypoint)
+  }
+
+  points
+}

@@ -1,0 +1,48 @@
+import math { pi }
+import random
+import ./geometry { point }
+
+fn through(pairs: [(F64, F64)]) -> Course? {
+  Course.through(pairs.map(((x, y)) => point(x, y)), 10.0)
+}
+
+test "a right angle becomes a quarter circle" {
+  course = through([(0.0, 0.0), (30.0, 0.0), (30.0, -30.0)]) else panic("it's a right angle")
+  expect course.length.is_near(40.0 + 5.0 * pi, 1e-9)
+  expect (course.station(27.0).at - point(20.0, -10.0)).length().is_near(10.0, 1e-9)
+  expect (course.station(course.length + 5.0).at - point(30.0, -35.0)).length() < 1e-9
+}
+
+test "a corner between short runs gets a smaller radius" {
+  course = through([(0.0, 0.0), (4.0, 0.0), (4.0, 30.0)]) else panic("it's a right angle")
+  expect course.length.is_near(26.0 + 2.0 * pi, 1e-9)
+}
+
+test "repeated waypoints count once" {
+  expect through([(0.0, 0.0), (0.0, 0.0)])?.length == 0.0
+  expect through([(0.0, 0.0), (5.0, 0.0), (5.0, 0.0), (9.0, 0.0)])?.length == 9.0
+}
+
+test "a course can't double back" {
+  expect through([(0.0, 0.0), (20.0, 0.0), (0.0, 1.0)]) is none
+}
+
+test "a course runs from its first waypoint to its last without a jump" (seed: u64) {
+  var rng = random.new(seed), heading = 0.0, end = point(0.0, 0.0)
+  var waypoints: List<Point> = [end]
+  for _ in 0..=rng.below(5) {
+    heading += F64(rng.between(-3, 3)) * pi / 4.0
+    end += toward(heading) * (1.0 + 30.0 * rng.float())
+    waypoints.push(end)
+  }
+
+  course = Course.through(waypoints, 10.0) else panic("no corner is over 135 degrees")
+  var last = waypoints[0]
+  for part in 0..=500 {
+    next = course.station(course.length * F64(part) / 500.0).at
+    expect (next - last).length() <= course.length / 500.0 + 1e-6
+    last = next
+  }
+
+  expect (last - end).length() < 1e-6
+}
