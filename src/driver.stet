@@ -1,0 +1,89 @@
+// The path-following rule, which is pure pursuit. One axle leads: the tractor's rear axle going
+// forward, and the last trailer's in reverse. At each step it's put on the arc that meets the
+// course a little way ahead.
+import ./courses { Course }
+import ./geometry { Point }
+import ./rigs { Pose, Rig }
+import ./tracks { Gear, Track }
+
+// The leading axle has lost its route when it's this many meters from the course.
+const max_stray = 3.0
+
+// So has a tractor that rolls this many times the length of the course, which ends any circling.
+const max_detour = 10.0
+
+// The last step of a leg is cut short, but no shorter than this many meters.
+const min_step = 0.001
+
+pub type Lost = doubles_back | strays
+
+// Drives from the end of the track through the waypoints, and stops level with the last one. If it
+// fails, the track keeps the steps that were taken.
+pub fn follow(edit track: Track, gear: Gear, waypoints: [Point], corner_radius: F64) {
+  leader = leading_body(track.rig, gear)
+  var points: List<Point> = [track.end().axles[leader].at]
+  points.extend(waypoints)
+  course = Course.through(points, corner_radius) else fail Lost.doubles_back
+
+  lookahead = lookahead_for(track.rig, gear)
+  var progress = 0.0, rolled = 0.0
+  while progress < course.length {
+    axle = track.end().axles[leader]
+    aim = course.station(progress + lookahead).at - axle.at
+    if gear.sign * axle.facing.dot(aim) <= 0.0 { fail Lost.doubles_back }
+
+    arc = 2.0 * axle.facing.cross(aim) / aim.length_squared()
+    curvature = match gear {
+      :forward => arc
+      :reverse => backing_curvature(track.rig, track.end(), arc, lookahead)
+    }
+
+    rolled += track.advance(gear, curvature, max(course.length - progress, min_step))
+
+    level = course.station(progress)
+    offset = track.end().axles[leader].at - level.at
+    progress += max(level.facing.dot(offset), 0.0)
+    if offset.length() > max_stray or rolled > max_detour * course.length { fail Lost.strays }
+  }
+}
+
+// Returns the body whose axle follows the waypoints.
+pub fn leading_body(rig: Rig, gear: Gear) -> Int {
+  match gear {
+    :forward => 0
+    :reverse => rig.trailers.size
+  }
+}
+
+fn lookahead_for(rig: Rig, gear: Gear) -> F64 {
+  match gear {
+    :forward => rig.tractor.wheelbase
+    :reverse => max(rig.tractor.wheelbase, rig.trailers.sum(towed => towed.body.wheelbase) * 0.55)
+  }
+}
+
+// Returns the tractor's curvature that backs the last trailer toward an arc. From the back, each
+// trailer asks the body ahead for the curvature that brings their hitch to the angle it needs.
+fn backing_curvature(rig: Rig, pose: Pose, arc: F64, lookahead: F64) -> F64 {
+  var curvature = arc, settling_distance = lookahead
+  for index, trailer in reverse rig.trailers {
+    (wheelbase, offset) = (trailer.body.wheelbase, trailer.hitch_offset)
+    bend = curvature * wheelbase
+    wanted = bend.atan() - (curvature * offset / bend.hypot(1.0)).atan()
+
+    angle = pose.hitch_angle(index)
+    settling_distance /= settling_ratio(rig, index)
+    holding = angle.sin() / wheelbase
+    correcting = (angle - wanted) / settling_distance
+    curvature = (holding + correcting) / (1.0 - offset * angle.cos() / wheelbase)
+  }
+
+  curvature
+}
+
+// Returns how many times faster a hitch settles than whatever is behind it. Too little and they
+// swing against each other, and too much asks for needless steering. These were found by trial. A
+// dolly folds so quickly that the tractor's hitch has to be much the fastest of a double's three.
+fn settling_ratio(rig: Rig, hitch: Int) -> F64 {
+  if hitch == rig.trailers.size - 1 { 2.75 } else if hitch == 0 { 6.0 } else { 2.0 }
+}

@@ -1,0 +1,57 @@
+import ./geometry { point }
+import ./samples { at_origin, double, semi, truck }
+import ./tracks { Overrun }
+
+fn driven(rig: Rig, gear: Gear, radius: F64, pairs: [(F64, F64)]) -> Track {
+  var track = Track(rig, at_origin(rig))
+  follow(edit track, gear, pairs.map(((x, y)) => point(x, y)), radius)
+  track
+}
+
+test "the leading axle stops at the end of a straight run" {
+  rig = each(truck(), semi(), double())
+  gear = each(Gear.all)
+  track = driven(rig, gear, 12.0, [(40.0 * gear.sign, 0.0)])
+  leader = if gear is :forward { 0 } else { rig.trailers.size }
+  expect (track.end().axles[leader].at - point(40.0 * gear.sign, 0.0)).length() < 0.002
+  expect track.peak_steering() == 0.0
+}
+
+test "a trailer cuts inside its tractor's turn" {
+  track = driven(semi(), :forward, 15.0, [(30.0, 0.0), (30.0, 60.0)])
+  expect (track.end().axles[0].at - point(30.0, 60.0)).length() < 0.01
+
+  center = point(15.0, 15.0)
+  expect track.steps.all(step => (step.pose.axles[0].at - center).length() > 14.6)
+  expect track.steps.any(step => (step.pose.axles[1].at - center).length() < 12.0)
+}
+
+test "each rig backs around a corner, to either side, and straightens out" {
+  (rig, radius) = each((truck(), 12.0), (semi(), 12.0), (double(), 30.0))
+  y = each(120.0, -120.0)
+  track = driven(rig, :reverse, radius, [(-70.0, 0.0), (-70.0, y)])
+  expect (track.end().axles[rig.trailers.size].at - point(-70.0, y)).length() < 0.01
+  expect track.end().axles.all(axle => axle.facing.x.abs() < 0.01)
+}
+
+test "a corner that's too tight needs too much steering" {
+  gear = each(Gear.all)
+  x = 40.0 * gear.sign
+  expect driven(semi(), gear, 3.0, [(x, 0.0), (x, 40.0)]) fails Overrun.steering(_)
+}
+
+test "a long turn that's tighter than the trailer's wheelbase folds the hitch" {
+  corners = [(20.0, 0.0), (20.0, 18.0), (2.0, 18.0), (2.0, -20.0)]
+  expect driven(truck(), :forward, 9.0, corners) succeeds
+  expect driven(semi(), :forward, 9.0, corners) fails Overrun.hitch(0)
+}
+
+test "a waypoint can't be reached in the wrong gear" {
+  expect driven(semi(), :forward, 12.0, [(-30.0, 0.0)]) fails Lost.doubles_back
+  expect driven(semi(), :reverse, 12.0, [(30.0, 0.0)]) fails Lost.doubles_back
+}
+
+test "a rig that can't get onto its route has lost it" {
+  rig = Rig { ..truck(), steering_limit: 1.5 }
+  expect driven(rig, :forward, 12.0, [(0.1, 40.0)]) fails Lost.strays
+}
