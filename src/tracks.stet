@@ -1,6 +1,7 @@
 // The steps that a rig has taken. This is the only code that moves a rig, so it's where the limits
 // on steering, hitch angles and the size of a step are kept.
 import ./rigs { Pose, Rig }
+import ./geometry { Shape }
 
 // No point of any body moves farther than this in one step. Clearances rely on that.
 pub const stride_mm = 40
@@ -38,6 +39,11 @@ pub fn Track.pose(self, steps: Int) -> read Pose {
 }
 
 pub fn Track.end(self) -> read Pose { @pose(@steps.size) }
+
+// Returns a body's outline at the start, and after each step.
+pub fn Track.outlines(self, body: Int) -> List<Shape> {
+  List.filled_by(@steps.size + 1, steps => @rig.outline(@pose(steps), body))
+}
 
 // Takes one step of at most `max_distance` meters, and returns how far the tractor rolled.
 // Steering is never held back at the lock: a step that needs more is refused.
