@@ -59,6 +59,13 @@ pub fn Shape.gap(self, other: Shape) -> F64 {
   max(nearest - @radius - other.radius, 0.0)
 }
 
+// Returns the corner, of either shape, that's closest to the other one.
+pub fn Shape.closest_corner(self, other: Shape) -> Point {
+  ours = @corners().min_by(corner => other.distance_to(corner)) else panic("there are four")
+  theirs = other.corners().min_by(corner => @distance_to(corner)) else panic("there are four")
+  if other.rectangle_distance_to(ours) < @rectangle_distance_to(theirs) { ours } else { theirs }
+}
+
 // Says whether another rectangle is wholly inside this one.
 pub fn Shape.encloses(self, other: Shape) -> Bool {
   other.corners().all(corner => @rectangle_distance_to(corner) == 0.0)

@@ -1,7 +1,9 @@
-// Rigs for the tests of several modules.
+// Rigs, legs and obstacles for the tests of several modules.
 import random
-import ./geometry { point }
+import ./geometry { Shape, point }
+import ./plans { Leg, Obstacle }
 import ./rigs { Axle, Body, Pose, Rig, Trailer }
+import ./tracks { Gear }
 
 // A rigid truck, with no trailer.
 pub fn truck() -> Rig {
@@ -61,4 +63,15 @@ fn random_body(edit rng: random.Rng) -> Body {
     front_overhang: between(edit rng, 0.0, 3.0),
     rear_overhang: between(edit rng, 0.0, 6.0),
   }
+}
+
+pub fn leg(gear: Gear, pairs: [(F64, F64)]) -> Leg {
+  Leg { gear, corner_radius: 12.0, waypoints: pairs.map(((x, y)) => point(x, y)) }
+}
+
+pub fn park(gear: Gear, slot: Shape) -> Leg { Leg { ..leg(gear, []), parks_in: slot } }
+
+// Returns a post with no thickness.
+pub fn post(name: Str, x: F64, y: F64) -> Obstacle {
+  Obstacle { kind: :post, name, shape: Shape.circle(point(x, y), 0.0) }
 }

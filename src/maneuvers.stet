@@ -1,0 +1,158 @@
+// Drives one rig along one route, and judges how that went.
+import ./clearance { Millimeters, approach, is_too_close }
+import ./driver { Lost }
+import ./geometry { Point, Shape }
+import ./plans { Obstacle, Route }
+import ./rigs { Axle, Pose, Rig }
+import ./tracks { Gear, Overrun, Track }
+
+// An obstacle's clearance is listed if it's within this of the margin.
+pub const listed_range_mm = 2000
+
+pub type Goal = pass_through | enter(slot: Shape) | leave(slot: Shape)
+
+// The least room between one of the rig's bodies and an obstacle, and when and where that was.
+pub data Clearance { obstacle: Text, body: Int, millimeters: Int, step: Int, at: Point }
+
+pub type Fault =
+  | overrun(Overrun)
+  | lost(Lost)
+  | too_close(Clearance)
+  | starts_in_slot
+  | not_parked(body: Int)
+  | still_in_slot
+
+// `step` is how many steps the rig had taken.
+pub data Failure { fault: Fault, step: Int, at: Point }
+
+// The clearances are the tightest to each obstacle, smallest first.
+pub type Outcome = passed(clearances: List<Clearance>) | failed(Failure)
+
+// Obstacles don't affect steering, so the track may go on past the step at which it failed.
+pub data Maneuver { route: Text, track: Track, outcome: Outcome }
+
+pub fn attempt(
+  rig: Rig,
+  start: Pose,
+  route: Route,
+  goal: Goal,
+  obstacles: [Obstacle],
+  margin: Millimeters,
+) -> Maneuver {
+  var track = Track(rig, start)
+  halt = drive(edit track, route)
+  clearances = measure(track, obstacles, margin)
+  failure = bad_start(track, goal)
+    else first_contact(clearances, margin)
+    else halt
+    else bad_end(track, goal)
+  outcome: Outcome = if failure is some(first) {
+    :failed(first)
+  } else {
+    :passed(tightest(clearances))
+  }
+
+  Maneuver { route: route.name, track, outcome }
+}
+
+// Drives each leg in turn, and returns why the rig stopped short, if it did.
+fn drive(edit track: Track, route: Route) -> Failure? {
+  for leg in route.legs {
+    var waypoints = copy leg.waypoints
+    if leg.parks_in is some(slot) { waypoints.push(parking_spot(track.rig, leg.gear, slot)) }
+
+    driver.follow(edit track, leg.gear, waypoints, leg.corner_radius) catch e {
+      fault: Fault = match e {
+        Overrun(overrun) => :overrun(overrun)
+        Lost(lost) => :lost(lost)
+      }
+
+      return Failure { fault, step: track.steps.size, at: track.end().axles[0].at }
+    }
+  }
+
+  none
+}
+
+// Returns where the leading axle stops, for a rig that comes in by the mouth to be centered.
+fn parking_spot(rig: Rig, gear: Gear, slot: Shape) -> Point {
+  pose = rig.straight_pose(Axle(geometry.point(0.0, 0.0), 0.0))
+  var back = F64.infinity(), front = -F64.infinity()
+  for body in first_parked_body(rig)..rig.body_count() {
+    outline = rig.outline(pose, body)
+    back = min(back, outline.center.x - outline.half_length)
+    front = max(front, outline.center.x + outline.half_length)
+  }
+
+  past_center = pose.axles[driver.leading_body(rig, gear)].at.x - (back + front) / 2.0
+  slot.center + slot.axis * (gear.sign * past_center)
+}
+
+// A tractor may stand outside the slot, unless it has no trailer to leave there.
+fn first_parked_body(rig: Rig) -> Int {
+  if rig.trailers.is_empty() { 0 } else { 1 }
+}
+
+fn measure(track: Track, obstacles: [Obstacle], margin: Millimeters) -> List<Clearance> {
+  var clearances = List<Clearance>()
+  for body in 0..track.rig.body_count() {
+    outlines = track.outlines(body)
+    for obstacle in obstacles {
+      found = approach(outlines, obstacle.shape, margin, listed_range_mm) else continue
+      clearances.push(Clearance {
+        obstacle: obstacle.label(),
+        body,
+        millimeters: found.clearance,
+        step: found.step,
+        at: outlines[found.step].closest_corner(obstacle.shape),
+      })
+    }
+  }
+
+  clearances
+}
+
+fn first_contact(clearances: [Clearance], margin: Millimeters) -> Failure? {
+  contacts = clearances.filter(found => is_too_close(found.millimeters, margin))
+  first = try contacts.min_by(contact => contact.step)
+  Failure { fault: :too_close(first), step: first.step, at: first.at }
+}
+
+fn tightest(clearances: [Clearance]) -> List<Clearance> {
+  var by_obstacle = Map<Text, Clearance>()
+  for found in clearances.sorted_by(other => other.millimeters) {
+    if not by_obstacle.has(found.obstacle) { by_obstacle[found.obstacle] = found }
+  }
+
+  by_obstacle.values()
+}
+
+fn bad_start(track: Track, goal: Goal) -> Failure? {
+  :enter(slot) = goal else return none
+  if is_clear_of(track.rig, track.start, slot) { return none }
+  Failure { fault: :starts_in_slot, step: 0, at: track.start.axles[0].at }
+}
+
+fn bad_end(track: Track, goal: Goal) -> Failure? {
+  rig = track.rig
+  end = track.end()
+  fault: Fault = match goal {
+    :pass_through => return none
+    :enter(slot) => :not_parked(try body_outside(rig, end, slot))
+    :leave(slot) => if is_clear_of(rig, end, slot) { return none } else { :still_in_slot }
+  }
+
+  Failure { fault, step: track.steps.size, at: end.axles[0].at }
+}
+
+fn body_outside(rig: Rig, pose: Pose, slot: Shape) -> Int? {
+  for body in first_parked_body(rig)..rig.body_count() {
+    if not slot.encloses(rig.outline(pose, body)) { return body }
+  }
+
+  none
+}
+
+fn is_clear_of(rig: Rig, pose: Pose, slot: Shape) -> Bool {
+  rig.outlines(pose).all(outline => outline.gap(slot) > 0.0)
+}

@@ -1,0 +1,39 @@
+// What the manager gives: the yard, the rigs and their routes.
+import ./clearance { Millimeters }
+import ./geometry { Point, Shape }
+import ./rigs { Axle, Rig }
+import ./tracks { Gear }
+
+pub table Kind | noun: Str {
+  fence        | "fence"
+  post         | "post"
+  parked       | "parked trailer"
+  full_slot    | "slot"
+}
+
+// The lengths of one fence are separate obstacles with the same name.
+pub data Obstacle { kind: Kind, name: Text, shape: Shape }
+
+// A stretch in one gear. After its waypoints, it may go on until the rig is centered in a slot.
+pub data Leg { gear: Gear, corner_radius: F64, waypoints: List<Point>, parks_in: Shape? = none }
+
+pub data Route { name: Text, legs: List<Leg> }
+
+// A route that begins with the rig standing straight, and the tractor's rear axle at `start`.
+pub data Trip { start: Axle, route: Route }
+
+// An exit has no start of its own, since it begins wherever an entry ended.
+pub data Slot { shape: Shape, entries: List<Trip> = [], exits: List<Route> = [] }
+
+pub data Plan {
+  margin: Millimeters = 0,
+  obstacles: List<Obstacle> = [],
+  slots: Map<Text, Slot> = Map(),
+  rigs: List<Rig> = [],
+  through_routes: List<Trip> = [],
+}
+
+pub fn Obstacle.label(self) -> Text { "{@kind.noun} {@name}" }
+
+// Returns the middle of the end by which rigs enter.
+pub fn Slot.mouth(self) -> Point { @shape.center - @shape.axis * @shape.half_length }
