@@ -31,6 +31,8 @@ pub type Outcome = passed(clearances: List<Clearance>) | failed(Failure)
 // Obstacles don't affect steering, so the track may go on past the step at which it failed.
 pub data Maneuver { route: Text, track: Track, outcome: Outcome }
 
+pub fn Maneuver.has_passed(self) -> Bool { @outcome is :passed(_) }
+
 pub fn attempt(
   rig: Rig,
   start: Pose,
@@ -39,6 +41,8 @@ pub fn attempt(
   obstacles: [Obstacle],
   margin: Millimeters,
 ) -> Maneuver {
+  claim identical(result.track.rig, rig) and identical(result.track.start, start)
+
   var track = Track(rig, start)
   halt = drive(edit track, route)
   clearances = measure(track, obstacles, margin)
