@@ -1,0 +1,72 @@
+import ./geometry { point }
+import ./samples { semi }
+
+const bay = "heading north length 17 width 3.6"
+const rig = "rig semi\ntractor wheelbase 6 width 2.5 front 1 rear 1 steering 40"
+
+fn mistake_in(input: [u8]) -> Text {
+  _ = parse(input) catch mistake { return "{mistake.line}: {mistake.message}" }
+  "none"
+}
+
+test "a rig is read with its labels in any order" {
+  plan = parse("{rig}\n  trailer fold 70 hitch 0.5 rear 3 front 1 width 2.6 wheelbase 12")
+  expect plan.rigs == [semi()]
+}
+
+test "obstacles are read, despite comments and a Windows editor" {
+  plan = parse(
+    "\u{feff}fence f 0,0 9,0 9,9\r\n\r\npost p at 1,2 radius 0.1 # lamp\r\nparked t at 0,0 {bay}"
+  )
+  expect plan.obstacles.map(obstacle => obstacle.label())
+    == ["fence f", "fence f", "post p", "parked trailer t"]
+  expect plan.obstacles[1].shape == Shape.segment(point(9.0, 0.0), point(9.0, 9.0))
+  expect plan.obstacles[2].shape == Shape.circle(point(1.0, 2.0), 0.1)
+}
+
+test "a margin is rounded up to the millimeter" {
+  expect parse("margin 2.007").margin == 2007
+  expect parse("margin 0.0701").margin == 71
+}
+
+test "a row is numbered from 1, and its slots may share their lines" {
+  slots = parse("row A count 3 step 3.6,0 at 10,5 {bay}").slots
+  expect slots.keys() == ["A1", "A2", "A3"]
+  expect (slots.values()[2].mouth() - point(17.2, 5.0)).length() < 1e-9
+  expect parse("row B count 3 step 5.09,0 at 0,0 heading 45 length 17 width 3.6") succeeds
+}
+
+test "no slot can be given twice, by name or by place" {
+  expect mistake_in("row A count 2 step 4,0 at 0,0 {bay}\nslot A2 at 50,0 {bay}")
+    == "2: there's already a slot or a row named A2"
+  expect mistake_in("slot A at 0,0 {bay}\nslot B at 0,0 {bay}") == "2: slot B overlaps slot A"
+  expect mistake_in("row A count 2 step 3.5,0 at 0,0 {bay}") == "1: slot A2 overlaps slot A1"
+}
+
+test "a mistake is reported with its line" {
+  expect mistake_in("\nfense f 0,0 1,1") == "2: `fense` isn't a statement"
+  expect mistake_in("fence 0,0 1,1 2,2") == "1: `fence` needs a name before its points"
+  expect mistake_in("fence f 0,0") == "1: `fence` needs at least two points"
+  expect mistake_in("fence f 0,0 1") == "1: expected a point such as 3,4.5, not `1`"
+  expect mistake_in("fence f 0,0 1,1e9") == "1: y must be a number from -10000 to 10000, not `1e9`"
+  expect mistake_in("post p at 0,0") == "1: `post` needs `radius`"
+  expect mistake_in("post p at 0,0 radius") == "1: `radius` needs a value"
+  expect mistake_in("post p at 0,0 radius 1 radius 2") == "1: didn't expect `radius`"
+  expect mistake_in("margin nan") == "1: margin must be a number from 0 to 10000, not `nan`"
+  expect mistake_in("margin 1\nmargin 0") == "2: there's already a margin"
+  expect mistake_in("row A count 0") == "1: count must be at least 1"
+  expect mistake_in("row A count 9999 step 4,0") == "1: the row is longer than 10000 m"
+  expect mistake_in("post \u{1b}") == "1: it has a control character"
+  expect mistake_in([0xff]) == "1: it isn't UTF-8"
+}
+
+test "a rig has to make sense" {
+  short = "trailer wheelbase 2 width 2 front 0 rear 0 fold 70"
+  expect mistake_in(short) == "1: `trailer` belongs under `rig`"
+  expect mistake_in("rig r\n{short}") == "1: a rig begins with a `tractor` line"
+  expect mistake_in("{rig}\ntractor") == "3: a rig has only one tractor"
+  expect mistake_in("{rig}\n{rig}") == "3: there's already a rig named semi"
+  expect mistake_in("{rig}\n{short} hitch -7") == "3: hitch must be a number from -6 to 6, not `-7`"
+  expect mistake_in("{rig}\n{short} hitch 2")
+    == "3: a trailer's axle must be behind the axle that tows it"
+}
