@@ -1,8 +1,11 @@
 // Reads a plan file. README.md describes the format.
-import ./geometry { Shape, toward }
-import ./plans { Obstacle, Plan, Slot }
-import ./rigs { Body, Rig, Trailer }
+import ./geometry { Point, Shape, toward }
+import ./plans { Leg, Obstacle, Plan, Route, Slot, Trip }
+import ./rigs { Axle, Body, Rig, Trailer }
 import ./statements { Statement, max_meters }
+import ./tracks { Gear }
+
+const default_corner_radius = 12.0
 
 // Slots may overlap by this many meters, since the step of an angled row has to be rounded.
 const overlap_tolerance = 0.02
@@ -18,7 +21,12 @@ type Draft {
 
 pub fn parse(input: [u8]) -> Plan {
   var draft = Draft {}
-  for block in blocks_of(input) { draft.add(block) }
+
+  // Entries and exits are read last, so that they can come before their slots in the file.
+  for block in blocks_of(input).sorted_by(block => block.head.keyword is "entry" | "exit") {
+    draft.add(block)
+  }
+
   draft.plan
 }
 
@@ -27,6 +35,7 @@ fn blocks_of(input: [u8]) -> List<Block> {
   for statement in statements.split(input) {
     heads: List<Str> = match statement.keyword {
       "tractor" | "trailer" => ["rig"]
+      "forward" | "reverse" => ["route", "entry", "exit"]
       else => []
     }
 
@@ -63,6 +72,11 @@ fn Draft.add(edit self, block: Block) {
     }
     "row" => @add_row(edit head)
     "rig" => @add_rig(edit head, block.parts)
+    "route" => {
+      name = head.next("a name")
+      @plan.through_routes.push(read_trip(edit head, name, block.parts, none))
+    }
+    "entry" | "exit" => return @add_slot_routes(head, block.parts)
     else => fail head.mistake("`{head.keyword}` isn't a statement")
   }
 
@@ -183,4 +197,69 @@ fn read_body(edit line: Statement) -> Body {
     front_overhang: line.number("front", 0.0, 50.0),
     rear_overhang: line.number("rear", 0.0, 50.0),
   }
+}
+
+// Each slot reads the route for itself, since `@` and `park` mean a different place for each.
+fn Draft.add_slot_routes(edit self, take head: Statement, legs: [Statement]) {
+  name = head.next("a name")
+  var served = Set<Text>()
+  for group in head.value("for").split(',') {
+    slots = @slots_by_name.get(group) else fail head.mistake("there's no slot or row `{group}`")
+    served.extend(slots)
+  }
+
+  for slot_name in served {
+    edit slot = @plan.slots.get(slot_name) else panic("only slots that exist are named")
+    var line = copy head
+    if head.keyword == "entry" {
+      slot.entries.push(read_trip(edit line, name, legs, slot))
+    } else {
+      slot.exits.push(read_route(line, name, legs, slot))
+    }
+
+    line.finish()
+  }
+}
+
+fn read_trip(edit head: Statement, name: Str, legs: [Statement], slot: Slot?) -> Trip {
+  from = head.value("from")
+  start = Axle(read_place(head, from, slot), head.heading())
+  Trip { start, route: read_route(head, name, legs, slot) }
+}
+
+fn read_route(head: Statement, name: Str, legs: [Statement], slot: Slot?) -> Route {
+  if legs.is_empty() {
+    fail head.mistake("`{head.keyword}` needs a `forward` or `reverse` line")
+  }
+
+  Route { name, legs: legs.map(line => read_leg(line, slot)) }
+}
+
+fn read_leg(take line: Statement, slot: Slot?) -> Leg {
+  gear = Gear.from_name(line.keyword) else panic("only legs are put under a route")
+  var leg = Leg { gear, corner_radius: default_corner_radius, waypoints: [] }
+  if line.has("radius") { leg.corner_radius = line.number("radius", 0.5, max_meters) }
+
+  words = line.rest()
+  if words.is_empty() { fail line.mistake("`{line.keyword}` needs a waypoint") }
+  for word in words {
+    if leg.parks_in is not none {
+      fail line.mistake("`park` must be the last waypoint on its line")
+    }
+
+    if word == "park" {
+      leg.parks_in = slot?.shape else fail line.mistake("a `route` has no slot to park in")
+    } else {
+      leg.waypoints.push(read_place(line, word, slot))
+    }
+  }
+
+  leg
+}
+
+// Reads a point, which is measured from the slot's mouth if it begins with `@`.
+fn read_place(line: Statement, word: Str, slot: Slot?) -> Point {
+  offset = word.strip_prefix("@") else return line.parse_point(word)
+  mouth = slot?.mouth() else fail line.mistake("a `route` has no slot to measure `{word}` from")
+  mouth + line.parse_point(offset)
 }

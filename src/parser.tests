@@ -70,3 +70,40 @@ test "a rig has to make sense" {
   expect mistake_in("{rig}\n{short} hitch 2")
     == "3: a trailer's axle must be behind the axle that tows it"
 }
+
+test "an entry is placed at each slot that it names, once" {
+  plan = parse("""
+    entry in for A,A2 from @0,-30 heading 180
+      forward 1,2 radius 20
+      reverse @3,-4 park
+    exit out for B
+      forward 0,0
+    row A count 2 step 4,0 at 10,0 {bay}
+    slot B at 50,0 {bay}
+    """)
+  expect plan.slots.map((_, slot) => (slot.entries.size, slot.exits.size))
+    == [(1, 0), (1, 0), (0, 1)]
+
+  slot = plan.slots.get("A2") else panic("the row has two slots")
+  Trip { start, route } = slot.entries[0]
+  expect (start.at - point(14.0, -30.0)).length() < 1e-9 and start.facing.x == -1.0
+  expect route.legs[0] == Leg { gear: :forward, corner_radius: 20.0, waypoints: [point(1.0, 2.0)] }
+  expect route.legs[1].gear is :reverse and route.legs[1].corner_radius == 12.0
+  expect (route.legs[1].waypoints[0] - point(17.0, -4.0)).length() < 1e-9
+  expect route.legs[1].parks_in == slot.shape
+}
+
+test "a route has to make sense" {
+  route = "route r from 0,0 heading east"
+  slot = "slot A at 0,0 {bay}"
+  expect parse("{route}\nforward 9,0").through_routes.size == 1
+  expect mistake_in(route) == "1: `route` needs a `forward` or `reverse` line"
+  expect mistake_in("forward 1,1") == "1: `forward` belongs under `route` or `entry` or `exit`"
+  expect mistake_in("{route}\nforward") == "2: `forward` needs a waypoint"
+  expect mistake_in("{route}\nforward park") == "2: a `route` has no slot to park in"
+  expect mistake_in("{route}\nforward @1,1") == "2: a `route` has no slot to measure `@1,1` from"
+  expect mistake_in("exit e for Z\nforward 1,1") == "1: there's no slot or row `Z`"
+  expect mistake_in("{slot}\nexit e for A from 0,0\nforward 1,1") == "2: didn't expect `from`"
+  expect mistake_in("{slot}\nexit e for A\nforward park 1,1")
+    == "3: `park` must be the last waypoint on its line"
+}
