@@ -221,13 +221,13 @@ fn Draft.add_slot_routes(edit self, take head: Statement, legs: [Statement]) {
   }
 }
 
-fn read_trip(edit head: Statement, name: Str, legs: [Statement], slot: Slot?) -> Trip {
+fn read_trip(edit head: Statement, name: Str, legs: [Statement], slot: read Slot?) -> Trip {
   from = head.value("from")
   start = Axle(read_place(head, from, slot), head.heading())
   Trip { start, route: read_route(head, name, legs, slot) }
 }
 
-fn read_route(head: Statement, name: Str, legs: [Statement], slot: Slot?) -> Route {
+fn read_route(head: Statement, name: Str, legs: [Statement], slot: read Slot?) -> Route {
   if legs.is_empty() {
     fail head.mistake("`{head.keyword}` needs a `forward` or `reverse` line")
   }
@@ -235,7 +235,7 @@ fn read_route(head: Statement, name: Str, legs: [Statement], slot: Slot?) -> Rou
   Route { name, legs: legs.map(line => read_leg(line, slot)) }
 }
 
-fn read_leg(take line: Statement, slot: Slot?) -> Leg {
+fn read_leg(take line: Statement, slot: read Slot?) -> Leg {
   gear = Gear.from_name(line.keyword) else panic("only legs are put under a route")
   var leg = Leg { gear, corner_radius: default_corner_radius, waypoints: [] }
   if line.has("radius") { leg.corner_radius = line.number("radius", 0.5, max_meters) }
@@ -258,7 +258,7 @@ fn read_leg(take line: Statement, slot: Slot?) -> Leg {
 }
 
 // Reads a point, which is measured from the slot's mouth if it begins with `@`.
-fn read_place(line: Statement, word: Str, slot: Slot?) -> Point {
+fn read_place(line: Statement, word: Str, slot: read Slot?) -> Point {
   offset = word.strip_prefix("@") else return line.parse_point(word)
   mouth = slot?.mouth() else fail line.mistake("a `route` has no slot to measure `{word}` from")
   mouth + line.parse_point(offset)

@@ -1,0 +1,86 @@
+// The table of one rig's maneuvers, with their clearances or why they failed.
+import unicode
+import ./maneuvers { Clearance, Fault, Maneuver, listed_range_mm }
+import ./rigs { Rig }
+import ./survey { Visit }
+
+pub type Listing { rows: List<List<Text>> = [] }
+
+pub fn Listing.new() -> Listing { Listing {} }
+
+pub fn Listing.add_through_route(edit self, maneuver: Maneuver) { @add("-", "route", maneuver) }
+
+pub fn Listing.add_visit(edit self, slot: Str, visit: Visit) {
+  @add(slot, "entry", visit.entry)
+  for exit in visit.exits { @add(slot, "exit", exit) }
+  if visit.entry.has_passed() and visit.exits.is_empty() {
+    @rows.push([slot, "exit", "", "", "FAILED: the plan gives no exit"])
+  }
+}
+
+pub fn Listing.text(self) -> Text {
+  if @rows.is_empty() { return "There are no routes to try.\n" }
+  var rows: List<List<Text>> = [["Slot", "Maneuver", "Steering", "Hitch", "Clearances (m)"]]
+  rows.extend(@rows)
+  unicode.format_table(rows, [:left, :left, :right, :right])
+}
+
+fn Listing.add(edit self, slot: Str, kind: Str, maneuver: Maneuver) {
+  name = "{kind} {maneuver.route}"
+  track = maneuver.track
+  match maneuver.outcome {
+    :passed(clearances) => {
+      hitches = track.peak_hitch_angles().map(degrees).join(" ")
+      @rows.push([slot, name, degrees(track.peak_steering()), hitches, describe_room(clearances)])
+    }
+    :failed(failure) => {
+      place = "{tenths(failure.at.x)},{tenths(failure.at.y)}"
+      @rows.push([slot, name, "", "", "FAILED at {place}: {describe(failure.fault, track.rig)}"])
+    }
+  }
+}
+
+fn describe_room(clearances: [Clearance]) -> Text {
+  if clearances.is_empty() { return "all over {meters(listed_range_mm)}" }
+  clearances.map(found => "{meters(found.millimeters)} {found.obstacle}").join(", ")
+}
+
+fn describe(fault: Fault, rig: Rig) -> Text {
+  match fault {
+    :overrun(:steering(needed)) =>
+      "needs {degrees(needed)} of steering or more, and has {degrees(rig.steering_limit)}"
+    :overrun(:hitch(trailer)) =>
+      "{body_name(rig, trailer + 1)} folds past {degrees(rig.trailers[trailer].hitch_limit)}"
+    :lost(:doubles_back) => "the route doubles back, or is in the wrong gear"
+    :lost(:strays) => "the rig can't keep to the route"
+    :too_close(found) if found.millimeters <= 0 =>
+      "{body_name(rig, found.body)} hits {found.obstacle}"
+    :too_close(found) => "{body_name(rig, found.body)} is too close to {found.obstacle}"
+    :starts_in_slot => "the rig starts in the slot"
+    :not_parked(body) => "{body_name(rig, body)} doesn't end inside the slot"
+    :still_in_slot => "the rig doesn't get clear of the slot"
+  }
+}
+
+fn body_name(rig: Rig, body: Int) -> Text {
+  if body == 0 { "tractor" } else if rig.trailers.size == 1 { "trailer" } else { "trailer {body}" }
+}
+
+// Rounds down, so that a clearance is never overstated.
+fn meters(millimeters: Int) -> Text {
+  require millimeters >= 0
+
+  "{millimeters / 1000}.{(millimeters % 1000 / 10).zero_pad(2)}"
+}
+
+// Rounds up, so that an angle just past a limit doesn't read as the limit.
+fn degrees(radians: F64) -> Text {
+  "{tenths((radians.to_degrees() * 10.0).round_to(9).ceil() / 10.0)}°"
+}
+
+// Adding zero turns -0.0 into 0.0.
+fn tenths(number: F64) -> Text { (number.round_to(1) + 0.0).to_fixed(1) }
+
+expect meters(1099) == "1.09"
+expect degrees(F64(42).to_radians()) == "42.0°" and degrees(42.001.to_radians()) == "42.1°"
+expect tenths(-0.01) == "0.0"
