@@ -43,6 +43,12 @@ pub fn Shape.corners(self) -> [Point; 4] {
   [near + across, near - across, far - across, far + across]
 }
 
+// Returns the southwest and northeast corners of the smallest upright box around the shape.
+pub fn Shape.bounds(self) -> (Point, Point) {
+  reach = point(@half_extent(point(1.0, 0.0)) + @radius, @half_extent(point(0.0, 1.0)) + @radius)
+  (@center - reach, @center + reach)
+}
+
 // Returns the distance to a spot, which is 0 if the shape covers it.
 pub fn Shape.distance_to(self, spot: Point) -> F64 {
   max(@rectangle_distance_to(spot) - @radius, 0.0)

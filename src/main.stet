@@ -5,9 +5,12 @@ import system
 import ./parser
 import ./report
 
+type Columns = Int where 20 <= it <= 1000
+
 // Drives each rig through a yard plan, and shows the ground it sweeps and the slots it can use.
 data Options {
-  plan: cli.File?,  // the yard plan, or standard input if there's none
+  plan: cli.File?,       // the yard plan, or standard input if there's none
+  width: Columns = 100,  // draw the yard about this many characters wide
 }
 
 Options is cli.Cli { plan as "PLAN" }
@@ -27,7 +30,7 @@ fn run(options: Options) {
     fail Failure { exit_code: 1, message: "the plan has no rig" }
   }
 
-  text = report.write(plan)
+  text = report.write(plan, options.width)
   io.with_stdout(print => print(text)) catch e {
     fail Failure { exit_code: 3, message: "the output is incomplete: {e}" }
   }
