@@ -1,10 +1,11 @@
-# A drop yard with a gate at each end. Row A is there today. Is there room for row B as well?
+# A drop yard with a gate at each end. Row A is square to the aisle, and row B is angled.
 margin 0.15
 
 fence north 0,40 0,62 105,62 105,40
 fence south 0,22 0,0 105,0 105,22
-post lamp at 73,22 radius 0.1
+post lamp at 61,26 radius 0.1
 parked reefer at 8,2 heading north length 16.2 width 2.6
+parked flatbed at 74,46.5 heading 60 length 14.6 width 2.6
 
 row A count 8 step 4,0 at 30,18 heading south length 17 width 4
 row B count 6 step 5.66,0 at 40,47 heading 135 length 17 width 4

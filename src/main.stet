@@ -3,6 +3,7 @@ import cli
 import io
 import system
 import ./parser
+import ./plans { Plan }
 import ./report
 
 type Columns = Int where 20 <= it <= 1000
@@ -10,10 +11,12 @@ type Columns = Int where 20 <= it <= 1000
 // Drives each rig through a yard plan, and shows the ground it sweeps and the slots it can use.
 data Options {
   plan: cli.File?,       // the yard plan, or standard input if there's none
+  rig: Text?,            // check only this rig
+  slot: Text?,           // check only this slot
   width: Columns = 100,  // draw the yard about this many characters wide
 }
 
-Options is cli.Cli { plan as "PLAN" }
+Options is cli.Cli { plan as "PLAN", rig as "--rig NAME", slot as "--slot NAME" }
 
 data Failure { exit_code: u8, message: Text }
 
@@ -30,10 +33,29 @@ fn run(options: Options) {
     fail Failure { exit_code: 1, message: "the plan has no rig" }
   }
 
-  text = report.write(plan, options.width)
+  text = report.write(narrowed(plan, options), options.width)
   io.with_stdout(print => print(text)) catch e {
     fail Failure { exit_code: 3, message: "the output is incomplete: {e}" }
   }
+}
+
+fn narrowed(take plan: Plan, options: Options) -> Plan {
+  if options.rig is some(name) {
+    plan.rigs.retain(rig => rig.name == name)
+    if plan.rigs.is_empty() {
+      fail Failure { exit_code: 2, message: "there's no rig `{name}`" }
+    }
+  }
+
+  if options.slot is some(name) {
+    if not plan.slots.has(name) {
+      fail Failure { exit_code: 2, message: "there's no slot `{name}`" }
+    }
+
+    plan.keep_routes_for(name)
+  }
+
+  plan
 }
 
 fn main() -> u8 {

@@ -75,6 +75,17 @@ test "a plan that's wrong or missing is refused" with scenarios {
   })
 }
 
+test "one rig and one slot can be checked alone, and the other slots stay full" with scenarios {
+  input = yard + "rig van\ntractor wheelbase 3 width 2 front 1 rear 1 steering 40"
+  with_tool(() => {
+    printed = run_command("--rig van --slot A1", input: input).stdout
+    expect printed.contains("0.98 slot A2") and printed.contains("van  untried  2 of 3  A2 A3")
+    expect not printed.contains("pup") and not printed.contains("FAILED")
+    expect run_command("yard --rig van") == refusal(2, "there's no rig `van`")
+    expect run_command("yard --slot A9") == refusal(2, "there's no slot `A9`")
+  })
+}
+
 test "a reader that goes away ends the tool with 141" with scenarios {
   with_tool(() => {
     process = start_command("yard")

@@ -37,3 +37,11 @@ pub fn Obstacle.label(self) -> Text { "{@kind.noun} {@name}" }
 
 // Returns the middle of the end by which rigs enter.
 pub fn Slot.mouth(self) -> Point { @shape.center - @shape.axis * @shape.half_length }
+
+// Drops every route but those into and out of one slot. The other slots stay, since they're full.
+pub fn Plan.keep_routes_for(edit self, kept: Str) {
+  @through_routes.clear()
+  for name, edit slot in @slots {
+    if name != kept { slot = Slot { shape: slot.shape } }
+  }
+}
