@@ -43,6 +43,17 @@ pub fn attempt(
 ) -> Maneuver {
   claim identical(result.track.rig, rig) and identical(result.track.start, start)
 
+  // A maneuver passes only if the whole route was driven, and nothing was found to be too close.
+  claim if result.outcome is :passed(_) {
+    driver.follow never failed and Track.advance never failed
+  }
+
+  claim if result.outcome is :passed(_) {
+    every found in measure(result.track, obstacles, margin) {
+      found.millimeters > 0 and found.millimeters >= margin
+    }
+  }
+
   var track = Track(rig, start)
   halt = drive(edit track, route)
   clearances = measure(track, obstacles, margin)

@@ -15,6 +15,16 @@ pub fn check_slots(plan: Plan, rig: Rig, observe: fn(Str, [Visit])) -> Map<Text,
   // Each slot has exactly one verdict, so none can be counted twice.
   claim every name: Text { result.has(name) == plan.slots.has(name) }
 
+  // Every entry and exit is tried with all the other slots full, and the plan's own margin.
+  claim before attempt(_, _, _, goal, present, margin) {
+    margin == plan.margin
+      and goal is :enter(target) | :leave(target)
+      and every _, other in plan.slots {
+        identical(other.shape, target)
+          or any obstacle in present { identical(obstacle.shape, other.shape) }
+      }
+  }
+
   var verdicts = Map<Text, Verdict>()
   for name, slot in plan.slots {
     obstacles = obstacles_with_full_slots(plan, name)
