@@ -1,5 +1,6 @@
-import ./geometry { point }
-import ./samples { at_origin, double, semi, truck }
+import random
+import ./geometry { point, toward }
+import ./samples { at_origin, between, double, random_rig, semi, truck }
 import ./tracks { Overrun }
 
 fn driven(rig: Rig, gear: Gear, radius: F64, pairs: [(F64, F64)]) -> Track {
@@ -54,4 +55,19 @@ test "a waypoint can't be reached in the wrong gear" {
 test "a rig that can't get onto its route has lost it" {
   rig = Rig { ..truck(), steering_limit: 1.5 }
   expect driven(rig, :forward, 12.0, [(0.1, 40.0)]) fails Lost.strays
+}
+
+test "any rig on any route either fails or ends near the last waypoint" (seed: u64, gear: Gear) {
+  var rng = random.new(seed)
+  rig = Rig { ..random_rig(edit rng), steering_limit: between(edit rng, 0.5, 1.4) }
+  var track = Track(rig, at_origin(rig)), waypoints = List<Point>(), heading = 0.0
+  var end = track.end().axles[leading_body(rig, gear)].at
+  for _ in 0..=rng.below(4) {
+    end += toward(heading) * (gear.sign * between(edit rng, 0.0, 25.0))
+    waypoints.push(end)
+    heading += rng.normal()
+  }
+
+  follow(edit track, gear, waypoints, between(edit rng, 0.5, 40.0)) catch _ { return }
+  expect (track.end().axles[leading_body(rig, gear)].at - end).length() <= 3.0
 }

@@ -1,7 +1,8 @@
-import ./geometry { Shape, point }
+import random
+import ./geometry { Point, Shape, point }
 import ./plans { Leg, Route }
-import ./rigs { Axle }
-import ./samples { leg, park, post, semi }
+import ./rigs { Axle, Body }
+import ./samples { between, leg, park, post, semi }
 
 // Slots lie west of x = -30, and the rig starts at the origin, with its back to the one at y = 0.
 fn bay(y: F64) -> Shape {
@@ -57,4 +58,35 @@ test "an entry or a through route can't cross another slot" {
   plan.slots["B"] = Slot { shape: Shape.rectangle(point(-20.0, 0.0), point(-1.0, 0.0), 5.0, 3.6) }
   expect verdicts(plan) == [:unreachable, :untried]
   expect not check_through_route(plan, semi(), through).has_passed()
+}
+
+// This shares no geometry with the program.
+fn room_around(spot: Point, body: Body, axle: Axle) -> F64 {
+  (east, north) = (spot.x - axle.at.x, spot.y - axle.at.y)
+  ahead = east * axle.heading.cos() + north * axle.heading.sin()
+  left = north * axle.heading.cos() - east * axle.heading.sin()
+  nearest_ahead = ahead.clamp(-body.rear_overhang, body.wheelbase + body.front_overhang)
+  (ahead - nearest_ahead).hypot(left - left.clamp(-body.width / 2.0, body.width / 2.0))
+}
+
+test "a post costs a slot just when a search of every step finds it in the margin" (seed: u64) {
+  var rng = random.new(seed)
+  spot = point(between(edit rng, -48.0, 8.0), between(edit rng, -3.0, 9.0))
+  var plan = plan_with([trip(park(:reverse, bay(0.0)))], [exit_by([(-12.0, 0.0), (-12.0, 20.0)])])
+  plan.obstacles.push(post("p", spot.x, spot.y))
+  plan.margin = rng.below(3) * 400
+
+  var room = F64.infinity()
+  found = check_slots(plan, semi(), (_, visits) => {
+    for maneuver in visits[0].exits + [visits[0].entry] {
+      for step in 0..=maneuver.track.steps.size {
+        for body, axle in maneuver.track.pose(step).axles {
+          room = min(room, room_around(spot, maneuver.track.rig.body(body), axle))
+        }
+      }
+    }
+  })
+
+  spare_mm = room * 1000.0 - F64(plan.margin)
+  expect if found.get("A") is some(:usable) { spare_mm >= 20.0 } else { spare_mm < 21.0 }
 }
