@@ -4,6 +4,7 @@
 - **Must the tractor fit in the slot too?** We assume a drop yard: every trailer has to end inside the lines, and the tractor may stand in the aisle. A rig with no trailer has to fit whole.
 - **How full is a full slot?** We block all of it, up to its lines, so the answer holds however the neighbors are parked. Neighbors that are always centered would leave more room.
 - **May a driver hold full lock and run wide?** We assume not. If the rule asks for more steering than the rig has, the maneuver fails.
+- **Must an exit reach a gate?** A plan has no gates, so we only ask that an entry starts, and an exit ends, with the whole rig clear of the slot. The manager has to draw them from and to the gate.
 
 ## Rules that must always hold
 1. A maneuver never passes if it needs more steering than the tractor has, or folds a hitch past its limit.
@@ -13,3 +14,15 @@
 5. Those two maneuvers are tried with every other slot full.
 6. No slot is counted twice, however many routes lead to it.
 7. Rigs move as real ones do: wheels don't slide sideways, and trailers stay on their hitches.
+
+## Other rules
+- Through routes are also tried with every slot full.
+- A maneuver reports only its first failure, and its swept ground is drawn up to there. The place given is the point of contact, or else the tractor's rear axle.
+- A body that comes within 2 cm of an obstacle counts as hitting it, since it could have between steps.
+- A rig's bodies aren't tested against each other. The hitch limits stand for that.
+- A maneuver that passes lists each obstacle within 2 m of the margin. Obstacles of one kind that share a name are listed as one. Clearances are rounded down, and angles up.
+- A corner gets a smaller radius if the runs beside it are too short. One of 136° or more fails as doubling back, so a U-turn takes two corners.
+- A maneuver fails if the leading axle strays 3 m from its route, or the tractor rolls ten times a leg's length.
+- No two slots or rows, and no two rigs, may share a name. Slots may not overlap by 2 cm or more.
+- Numbers have ranges that keep the stepping accurate and finite. Coordinates and a yard's lengths go up to 10,000 m, and a vehicle's dimensions up to 50 m. Wheelbases, lengths, widths and corner radii are at least 0.5 m. A steering lock is from 1° to 80°, and a hitch limit from 1° to 120°.
+- A hitch is within the towing body's wheelbase of its axle, and a trailer's axle is behind that axle.
