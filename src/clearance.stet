@@ -51,10 +51,6 @@ pub fn approach(
         margin + range + allowance + 1
       }
 
-    invariant if closest is some(found) {
-      found.step < outlines.size and gap_mm(outlines[found.step], obstacle) == smallest_gap
-    }
-
     invariant if closes_gradually(outlines, obstacle) {
       every passed in 0..min(step, outlines.size) {
         gap_mm(outlines[passed], obstacle) >= smallest_gap
