@@ -79,7 +79,7 @@ In an entry or an exit, `@DX,DY` is a point that far east and north of the slot'
 
 Forward waypoints are for the tractor's rear axle, and reverse ones for the last trailer's axle. A leg begins wherever that axle is. The rule is pure pursuit: it steers that axle toward a point on the route a few meters ahead. It doesn't search for a better line, so a failure means that this route fails, and another may not. A reverse turn needs a few meters of straight before it, to set the hitch angle.
 
-No part of a rig moves more than 4 cm in a step. Half of that is taken off every clearance, to cover the movement between steps, so a clearance may read 2 to 3 cm low.
+No part of a rig moves more than 4 cm in a step. Half of that is taken off every clearance, to cover the movement between steps, so a clearance may read up to about 3 cm low.
 
 ## What's proved, and what's tested
 
@@ -93,6 +93,7 @@ Only tested:
 - How rigs move, against the known answers for a circle and a tractrix, and that no corner moves more than 4 cm in a step.
 - The gaps between shapes, against a search of all directions, and clearances, against steps ten times as fine.
 - That each body is checked against each obstacle, and that a rig really ends inside its slot and then leaves it.
+- That each slot gets the rule's verdict on its own maneuvers, and that through routes meet full slots too.
 - The steering rule, reading the plan, refusing slots that overlap, the drawing, and the report with its counts.
 
 Indexes and integer arithmetic that aren't proved safe are checked at run time.
