@@ -1,6 +1,6 @@
 import random
 import ./geometry { point }
-import ./samples { at_origin, between, random_rig, truck }
+import ./samples { at_origin, between, driven_track, random_obstacle, random_rig, truck }
 import ./tracks { Gear, Track }
 
 fn truck_track(curvature: F64, steps: Int) -> Track {
@@ -57,5 +57,57 @@ test "a clearance is never above what much finer steps show, nor far below" (
   }
 
   found = approach(track.outlines(body), post, 0, 1_000_000) else panic("the post is in range")
+  expect F64(found.clearance) <= truth * 1000.0 <= F64(found.clearance + 21)
+}
+
+test "rounding never takes more than a stride off the gap to a fence that's dead ahead" {
+  fence = Shape.segment(point(20.0, -5.0), point(20.0, 5.0))
+  claim closes_gradually(truck_track(0.0, 100).outlines(0), fence)
+}
+
+// Returns an obstacle a few meters from some corner of a body, at some step.
+fn obstacle_beside(edit rng: random.Rng, outlines: [Shape]) -> Shape {
+  corner = outlines[rng.below(outlines.size)].corners()[rng.below(4)]
+  spot = corner + point(rng.normal(), rng.normal()) * 3.0
+  random_obstacle(edit rng, spot).shape
+}
+
+test "on a driven track, no gap changes by more than a stride in a step" (seed: u64) {
+  var rng = random.new(seed)
+  track = driven_track(edit rng)
+  for body in 0..track.rig.body_count() {
+    outlines = track.outlines(body)
+    obstacle = obstacle_beside(edit rng, outlines)
+    gaps = outlines.map(outline => gap_mm(outline, obstacle))
+    for step in 1..gaps.size { expect (gaps[step] - gaps[step - 1]).abs() <= 40 }
+  }
+}
+
+// Returns a body's outline at every tenth of a step.
+fn finer_outlines(track: Track, body: Int) -> List<Shape> {
+  var outlines: List<Shape> = [track.rig.outline(track.start, body)]
+  for index, step in track.steps {
+    for tenth in 1..=10 {
+      pose = track.rig.roll(track.pose(index), step.curvature, step.distance * F64(tenth) / 10.0)
+      outlines.push(track.rig.outline(pose, body))
+    }
+  }
+
+  outlines
+}
+
+test "on a driven track, the clearance to any kind of obstacle agrees with finer steps" (
+  seed: u64,
+) {
+  var rng = random.new(seed)
+  track = driven_track(edit rng)
+  body = rng.below(track.rig.body_count())
+  finer = finer_outlines(track, body)
+  obstacle = obstacle_beside(edit rng, finer)
+
+  var truth = F64.infinity()
+  for outline in finer { truth = min(truth, outline.gap(obstacle)) }
+
+  found = approach(track.outlines(body), obstacle, 0, 1_000_000) else panic("it's in range")
   expect F64(found.clearance) <= truth * 1000.0 <= F64(found.clearance + 21)
 }

@@ -1,9 +1,10 @@
 // Rigs, legs and obstacles for the tests of several modules.
 import random
-import ./geometry { Shape, point }
+import ./driver
+import ./geometry { Point, Shape, point, toward }
 import ./plans { Leg, Obstacle }
 import ./rigs { Axle, Body, Pose, Rig, Trailer }
-import ./tracks { Gear }
+import ./tracks { Gear, Track }
 
 // A rigid truck, with no trailer.
 pub fn truck() -> Rig {
@@ -62,6 +63,35 @@ fn random_body(edit rng: random.Rng) -> Body {
     width: between(edit rng, 1.0, 4.0),
     front_overhang: between(edit rng, 0.0, 3.0),
     rear_overhang: between(edit rng, 0.0, 6.0),
+  }
+}
+
+// Returns the track of a rig that the driver steers through a few legs, in both gears, anywhere in
+// the largest yard. Each leg begins with whatever hitch angles the last one left.
+pub fn driven_track(edit rng: random.Rng) -> Track {
+  rig = [truck(), semi(), double(), random_rig(edit rng)][rng.below(4)]
+  at = point(between(edit rng, -10_000.0, 10_000.0), between(edit rng, -10_000.0, 10_000.0))
+  var track = Track(rig, rig.straight_pose(Axle(at, between(edit rng, -6.0, 6.0))))
+  for _ in 0..3 {
+    gear: Gear = if rng.chance(0.5) { :forward } else { :reverse }
+    axle = track.end().axles[driver.leading_body(rig, gear)]
+    corner = axle.at + axle.facing * (gear.sign * between(edit rng, 3.0, 8.0))
+    end = corner + toward(axle.heading + between(edit rng, -0.6, 0.6)) * (gear.sign * 6.0)
+    driver.follow(edit track, gear, [corner, end], 20.0) catch _ {}  // It keeps the steps it took.
+  }
+
+  track
+}
+
+// Returns a post, a length of fence, a parked trailer or a full slot, which starts at a spot.
+pub fn random_obstacle(edit rng: random.Rng, spot: Point) -> Obstacle {
+  axis = toward(between(edit rng, -3.2, 3.2))
+  name = "n{rng.below(1_000_000)}"
+  match rng.below(4) {
+    0 => Obstacle { kind: :post, name, shape: Shape.circle(spot, F64(rng.below(2)) * 0.2) }
+    1 => Obstacle { kind: :fence, name, shape: Shape.segment(spot, spot + axis * 20.0) }
+    2 => Obstacle { kind: :parked, name, shape: Shape.rectangle(spot, axis, 14.0, 2.6) }
+    else => Obstacle { kind: :full_slot, name, shape: Shape.rectangle(spot, axis, 17.0, 4.0) }
   }
 }
 

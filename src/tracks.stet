@@ -6,6 +6,10 @@ import ./geometry { Shape }
 // No point of any body moves farther than this in one step. Clearances rely on that.
 pub const stride_mm = 40
 
+// How far the fastest point is meant to move, in meters. After a whole stride, rounding could make
+// a gap read as 41 mm less than it did before.
+const planned_move = F64(stride_mm) / 1000.0 - 2e-6
+
 pub table Gear | sign: F64 {
   forward      | 1.0
   reverse      | -1.0
@@ -14,8 +18,9 @@ pub table Gear | sign: F64 {
 // The limit that a step would break. Trailers are counted from 0.
 pub type Overrun = steering(needed: F64) | hitch(trailer: Int)
 
-// The tractor's rear axle rolled along an arc of this curvature, and left the rig in this pose.
-pub data Step { curvature: F64, pose: Pose }
+// The tractor's rear axle rolled this far along an arc, backward if the distance is negative, and
+// left the rig in this pose.
+pub data Step { curvature: F64, distance: F64, pose: Pose }
 
 pub type Track { pub readonly rig: Rig, pub readonly start: Pose, pub readonly steps: List<Step> }
   // No step turns the wheels past their lock.
@@ -51,13 +56,13 @@ pub fn Track.advance(edit self, gear: Gear, curvature: F64, max_distance: F64) -
   steering = @rig.steering_for(curvature).abs()
   if not steering <= @rig.steering_limit { fail Overrun.steering(steering) }
 
-  distance = min(F64(stride_mm) / 1000.0 / @rig.max_speed_ratio(curvature), max_distance)
+  distance = min(planned_move / @rig.max_speed_ratio(curvature), max_distance)
   pose = @rig.roll(@end(), curvature, gear.sign * distance)
   for index, trailer in @rig.trailers {
     if not pose.hitch_angle(index).abs() <= trailer.hitch_limit { fail Overrun.hitch(index) }
   }
 
-  @steps.push(Step { curvature, pose })
+  @steps.push(Step { curvature, distance: gear.sign * distance, pose })
   distance
 }
 
