@@ -6,9 +6,10 @@ import ./geometry { Shape }
 // No point of any body moves farther than this in one step. Clearances rely on that.
 pub const stride_mm = 40
 
-// How far the fastest point is meant to move, in meters. After a whole stride, rounding could make
-// a gap read as 41 mm less than it did before.
-const planned_move = F64(stride_mm) / 1000.0 - 2e-6
+// How far a corner may move, and how far the fastest one is meant to, in meters. After a whole
+// stride, rounding could make a gap read as 41 mm less than it did before.
+const max_move = F64(stride_mm) / 1000.0 - 1e-6
+const planned_move = max_move - 1e-6
 
 pub table Gear | sign: F64 {
   forward      | 1.0
@@ -33,6 +34,18 @@ pub type Track { pub readonly rig: Rig, pub readonly start: Pose, pub readonly s
       step.pose.axles.get(index) is some(front)
         and step.pose.axles.get(index + 1) is some(back)
         and (front.heading - back.heading).abs() <= trailer.hitch_limit
+    }
+  }
+  // Each step is rolled from where the last one ended, on the arc whose steering was allowed.
+  claim every index, step in @steps {
+    before = if index == 0 { @start } else { @steps[index - 1].pose }
+    identical(step.pose, @rig.roll(before, step.curvature, step.distance))
+  }
+  // No step moves a corner of any body as far as a stride.
+  claim every index, step in @steps {
+    before = if index == 0 { @start } else { @steps[index - 1].pose }
+    every body in 0..=@rig.trailers.size {
+      is_within_a_stride(@rig.outline(before, body), @rig.outline(step.pose, body))
     }
   }
 
@@ -62,8 +75,25 @@ pub fn Track.advance(edit self, gear: Gear, curvature: F64, max_distance: F64) -
     if not pose.hitch_angle(index).abs() <= trailer.hitch_limit { fail Overrun.hitch(index) }
   }
 
+  // The speed bound rests on trigonometry that isn't proved, so each step is measured too.
+  for body in 0..@rig.body_count() {
+    if not is_within_a_stride(@rig.outline(@end(), body), @rig.outline(pose, body)) {
+      panic("a step was longer than the speed bound allows")
+    }
+  }
+
   @steps.push(Step { curvature, distance: gear.sign * distance, pose })
   distance
+}
+
+// Says whether a body got from one outline to the other with no corner moving as far as a stride.
+pub fn is_within_a_stride(before: Shape, after: Shape) -> Bool {
+  (from, to) = (before.corners(), after.corners())
+  for corner in 0..4 {
+    if not (to[corner] - from[corner]).length_squared() <= max_move * max_move { return false }
+  }
+
+  true
 }
 
 pub fn Track.peak_steering(self) -> F64 {

@@ -1,4 +1,6 @@
 import random
+import ./geometry { point, toward }
+import ./rigs { Axle, Body, Trailer }
 import ./samples { at_origin, between, double, random_rig, semi }
 
 fn curvature_at(degrees: F64) -> F64 { degrees.to_radians().tan() / 6.0 }
@@ -43,6 +45,70 @@ test "no corner moves farther than a stride" (seed: u64, gear: Gear) {
       after = rig.outline(track.end(), body).corners()
       for index, before in rig.outline(track.pose(step), body).corners() {
         expect (after[index] - before).length() <= 0.04 + 1e-9
+      }
+    }
+  }
+}
+
+test "a move of a whole stride is noticed, even if one corner stays still" {
+  before = Shape.rectangle(point(0.0, 0.0), toward(0.0), 8.0, 6.0)
+  (meters, is_allowed) = each((0.0399, true), (0.04, false))
+  slid = Shape { ..before, center: before.center + toward(each(0.0, 2.0, 4.0)) * meters }
+  expect is_within_a_stride(before, slid) == is_allowed
+
+  // The corner that's opposite the pivot is 10 m from it, and moves the farthest.
+  pivot = before.corners()[each(0..4)]
+  axis = toward(meters / 10.0)
+  swung = Shape { ..before, axis, center: pivot + (before.center - pivot).rotate(axis) }
+  expect is_within_a_stride(before, swung) == is_allowed
+}
+
+// Returns a number in a range, and often one of its ends.
+fn extreme(edit rng: random.Rng, low: F64, high: F64) -> F64 {
+  [low, high, between(edit rng, low, high)][rng.below(3)]
+}
+
+fn extreme_body(edit rng: random.Rng) -> Body {
+  Body {
+    wheelbase: extreme(edit rng, 0.5, 50.0),
+    width: extreme(edit rng, 0.5, 50.0),
+    front_overhang: extreme(edit rng, 0.0, 50.0),
+    rear_overhang: extreme(edit rng, 0.0, 50.0),
+  }
+}
+
+// Returns any rig that a plan may give, with up to four trailers, and the loosest limits.
+fn extreme_rig(edit rng: random.Rng) -> Rig {
+  tractor = extreme_body(edit rng)
+  var rig = Rig { name: "odd", tractor, steering_limit: F64(80).to_radians(), trailers: [] }
+  for towing in 0..rng.below(5) {
+    (body, reach) = (extreme_body(edit rng), rig.body(towing).wheelbase)
+    hitch_offset = extreme(edit rng, -reach, min(reach, body.wheelbase - 0.01))
+    rig.trailers.push(Trailer { body, hitch_offset, hitch_limit: F64(120).to_radians() })
+  }
+
+  rig
+}
+
+test "any rig keeps to its stride, however it's folded and however the wheel is swung" (seed: u64) {
+  var rng = random.new(seed)
+  rig = extreme_rig(edit rng)
+  var axles: List<Axle> = [Axle(point(20_000.0, -20_000.0), between(edit rng, -1000.0, 1000.0))]
+  for index, towed in rig.trailers {
+    heading = axles[index].heading + extreme(edit rng, -2.0, 2.0)
+    hitch = axles[index].at + axles[index].facing * towed.hitch_offset
+    axles.push(Axle(hitch - toward(heading) * towed.body.wheelbase, heading))
+  }
+
+  var track = Track(rig, Pose { axles })
+  for step in 0..40 {
+    steering = extreme(edit rng, 0.0, 79.9) * if rng.chance(0.5) { 1.0 } else { -1.0 }
+    curvature = steering.to_radians().tan() / rig.tractor.wheelbase
+    _ = track.advance(Gear.all[rng.below(2)], curvature, 1.0) catch :hitch(_) { return }
+    for body in 0..rig.body_count() {
+      after = rig.outline(track.end(), body).corners()
+      for index, before in rig.outline(track.pose(step), body).corners() {
+        expect (after[index] - before).length() < 0.04
       }
     }
   }
