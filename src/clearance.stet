@@ -1,7 +1,7 @@
 // How close a moving body comes to an obstacle, both at its steps and between them. Distances are
 // in whole millimeters here, rounded down, so that the bookkeeping is exact.
 import ./geometry { Shape }
-import ./tracks { stride_mm }
+import ./tracks { Track, is_within_a_stride, stride_mm }
 
 pub type Millimeters = Int where 0 <= it <= 1_000_000_000
 
@@ -14,6 +14,31 @@ pub data Approach { step: Size, clearance: Int }
 // Touching is too close even if no margin was asked for.
 pub fn is_too_close(clearance: Int, margin: Millimeters) -> Bool {
   clearance <= 0 or clearance < margin
+}
+
+// Returns the room that a body is sure to have from half a step before an outline to half a step
+// after it.
+pub spec fn room(outline: Shape, obstacle: Shape) -> Int {
+  gap_mm(outline, obstacle) - (stride_mm + 1) / 2
+}
+
+// All that the claims about a track assume of geometry, which is only tested: if no corner of a
+// body moves as far as a stride, then its gap to the obstacle shrinks by no more than a stride.
+pub spec fn gap_follows_corners(outlines: [Shape], obstacle: Shape) -> Bool {
+  every step in 1..outlines.size {
+    if is_within_a_stride(outlines[step - 1], outlines[step]) {
+      gap_mm(outlines[step], obstacle) >= gap_mm(outlines[step - 1], obstacle) - stride_mm
+    }
+  }
+}
+
+// What `approach` assumes is true of every body on every track.
+pub proof fn track_closes_gradually(track: Track, obstacle: Shape) {
+  claim every body in 0..=track.rig.trailers.size {
+    if track.outlines(body) returns outlines and gap_follows_corners(outlines, obstacle) {
+      closes_gradually(outlines, obstacle)
+    }
+  }
 }
 
 // Given a body's outline at each step, returns where it first comes too close to an obstacle, or
@@ -72,7 +97,7 @@ pub fn approach(
 }
 
 // The gap can't shrink by more than a stride in a step, since no part of the body moves farther.
-spec fn closes_gradually(outlines: [Shape], obstacle: Shape) -> Bool {
+pub spec fn closes_gradually(outlines: [Shape], obstacle: Shape) -> Bool {
   every from in 0..outlines.size {
     every to in from..outlines.size {
       gap_mm(outlines[to], obstacle) >= gap_mm(outlines[from], obstacle) - (to - from) * stride_mm

@@ -1,5 +1,5 @@
 // Drives one rig along one route, and judges how that went.
-import ./clearance { Millimeters, approach, is_too_close }
+import ./clearance { Millimeters, approach, gap_follows_corners, is_too_close, room }
 import ./driver { Lost }
 import ./geometry { Point, Shape }
 import ./plans { Obstacle, Route }
@@ -54,6 +54,11 @@ pub fn attempt(
     }
   }
 
+  // If it passes, every body kept the margin from every obstacle, at every step.
+  claim if result.outcome is :passed(_) {
+    every obstacle in obstacles { keeps_clear(result.track, obstacle.shape, margin) }
+  }
+
   var track = Track(rig, start)
   halt = drive(edit track, route)
   clearances = measure(track, obstacles, margin)
@@ -68,6 +73,15 @@ pub fn attempt(
   }
 
   Maneuver { route: route.name, track, outcome }
+}
+
+// No body ever touches the obstacle, or comes inside the margin.
+pub spec fn keeps_clear(track: Track, obstacle: Shape, margin: Int) -> Bool {
+  every body in 0..=track.rig.trailers.size {
+    if track.outlines(body) returns outlines and gap_follows_corners(outlines, obstacle) {
+      every outline in outlines { room(outline, obstacle) >= max(margin, 1) }
+    }
+  }
 }
 
 // Drives each leg in turn, and returns why the rig stopped short, if it did.
@@ -109,6 +123,26 @@ fn first_parked_body(rig: Rig) -> Int {
 }
 
 fn measure(track: Track, obstacles: [Obstacle], margin: Millimeters) -> List<Clearance> {
+  // Every body is searched against every obstacle, and nothing that's found is dropped.
+  claim every body in 0..=track.rig.trailers.size {
+    every obstacle in obstacles {
+      if approach(track.outlines(body), obstacle.shape, margin, listed_range_mm) is some(found) {
+        any listed in result {
+          listed.obstacle == obstacle.label() and listed.millimeters == found.clearance
+        }
+      }
+    }
+  }
+
+  // Unless something is found to be too close, nothing is.
+  claim every obstacle in obstacles {
+    if every found in result { found.millimeters >= max(margin, 1) } {
+      keeps_clear(track, obstacle.shape, margin)
+    }
+  } by {
+    clearance.track_closes_gradually(track, obstacle.shape)
+  }
+
   var clearances = List<Clearance>()
   for body in 0..track.rig.body_count() {
     outlines = track.outlines(body)

@@ -1,5 +1,5 @@
 import ./geometry { point, toward }
-import ./plans { Leg }
+import ./plans { Kind, Leg }
 import ./samples { at_origin, double, leg, park, post, semi, truck }
 
 fn outcome_of(
@@ -48,6 +48,34 @@ test "the first thing to go wrong is the one that's reported" {
 test "a trailer hits a post that its tractor went around" {
   turn = leg(:forward, [(30.0, 0.0), (30.0, 40.0)])
   expect outcome_of([turn], [post("inside", 24.0, 7.0)]).contact() == ("post inside", 1)
+}
+
+// Returns an obstacle whose nearest point is at x = 12, this far north of the x axis.
+fn obstacle_north(kind: Kind, y: F64) -> Obstacle {
+  (spot, north) = (point(12.0, y), point(0.0, 1.0))
+  shape = match kind {
+    :fence => Shape.segment(spot, spot + north * 9.0)
+    :post => Shape.circle(spot + north * 0.25, 0.25)
+    :parked | :full_slot => Shape.rectangle(spot, north, 14.0, 2.6)
+  }
+
+  Obstacle { kind, name: "it", shape }
+}
+
+test "each body of a double is checked against each kind of obstacle, in either gear" {
+  (wide, gear, kind) = (each(0..4), each(Gear.all), each(Kind.all))
+  var rig = double()
+  if wide == 0 { rig.tractor.width = 4.0 } else { rig.trailers[wide - 1].body.width = 4.0 }
+
+  start = rig.straight_pose(Axle(point(if gear is :forward { 0.0 } else { 40.0 }, 0.0), 0.0))
+  route = Route { name: "r", legs: [leg(gear, [(12.0 + 32.0 * gear.sign, 0.0)])] }
+  label = "{kind.noun} it"
+  in_the_way = [post("far", 0.0, 90.0), obstacle_north(kind, 1.9), post("farther", 0.0, 99.0)]
+  expect attempt(rig, start, route, :pass_through, in_the_way, 0).outcome.contact() == (label, wide)
+
+  beside = [obstacle_north(kind, 2.5005)]
+  expect attempt(rig, start, route, :pass_through, beside, 0).outcome is :passed([found])
+    and (found.obstacle, found.body, found.millimeters) == (label, wide, 480)
 }
 
 test "a rig that starts on an obstacle fails before it moves" {

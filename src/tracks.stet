@@ -60,6 +60,10 @@ pub fn Track.end(self) -> read Pose { @pose(@steps.size) }
 
 // Returns a body's outline at the start, and after each step.
 pub fn Track.outlines(self, body: Int) -> List<Shape> {
+  claim result.size == @steps.size + 1
+  claim identical(result[0], @rig.outline(@start, body))
+  claim every index, step in @steps { identical(result[index + 1], @rig.outline(step.pose, body)) }
+
   List.filled_by(@steps.size + 1, steps => @rig.outline(@pose(steps), body))
 }
 
