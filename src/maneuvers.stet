@@ -59,6 +59,20 @@ pub fn attempt(
     every obstacle in obstacles { keeps_clear(result.track, obstacle.shape, margin) }
   }
 
+  // If it passes, it lists each obstacle nearby, once, with no more room than there was.
+  claim if result.outcome is :passed(listed) {
+    lists_each_once(listed)
+      and every obstacle in obstacles { is_listed_safely(listed, result.track, obstacle, margin) }
+  }
+
+  // Every clearance that it reports was really there, so no rig is stopped by a false alarm.
+  claim match result.outcome {
+    :passed(listed) => every found in listed { is_real(found, result.track, obstacles) }
+    :failed(failure) => if failure.fault is :too_close(found) {
+      is_real(found, result.track, obstacles) and found.millimeters < max(margin, 1)
+    }
+  }
+
   var track = Track(rig, start)
   halt = drive(edit track, route)
   clearances = measure(track, obstacles, margin)
@@ -82,6 +96,42 @@ pub spec fn keeps_clear(track: Track, obstacle: Shape, margin: Int) -> Bool {
       every outline in outlines { room(outline, obstacle) >= max(margin, 1) }
     }
   }
+}
+
+// Whenever a body is in range of the obstacle, it has at least the room that's listed for it.
+spec fn is_listed_safely(
+  listed: [Clearance],
+  track: Track,
+  obstacle: Obstacle,
+  margin: Int,
+) -> Bool {
+  every body in 0..=track.rig.trailers.size {
+    if track.outlines(body) returns outlines and gap_follows_corners(outlines, obstacle.shape) {
+      every outline in outlines {
+        room(outline, obstacle.shape) > margin + listed_range_mm or any found in listed {
+          found.obstacle == obstacle.label() and found.millimeters <= room(outline, obstacle.shape)
+        }
+      }
+    }
+  }
+}
+
+spec fn lists_each_once(listed: [Clearance]) -> Bool {
+  every later in 0..listed.size {
+    every earlier in 0..later { listed[earlier].obstacle != listed[later].obstacle }
+  }
+}
+
+// The body had just that much room, at that step, from an obstacle of that name.
+spec fn is_real(found: Clearance, track: Track, obstacles: [Obstacle]) -> Bool {
+  0 <= found.body <= track.rig.trailers.size
+    and 0 <= found.step <= track.steps.size
+    and if track.outlines(found.body) returns outlines {
+      any obstacle in obstacles {
+        obstacle.label() == found.obstacle
+          and found.millimeters == room(outlines[found.step], obstacle.shape)
+      }
+    }
 }
 
 // Drives each leg in turn, and returns why the rig stopped short, if it did.
@@ -134,10 +184,13 @@ fn measure(track: Track, obstacles: [Obstacle], margin: Millimeters) -> List<Cle
     }
   }
 
-  // Unless something is found to be too close, nothing is.
+  claim every found in result { is_real(found, track, obstacles) }
+
+  // Unless something is found to be too close, nothing is, and no room is overstated.
   claim every obstacle in obstacles {
     if every found in result { found.millimeters >= max(margin, 1) } {
       keeps_clear(track, obstacle.shape, margin)
+        and is_listed_safely(result, track, obstacle, margin)
     }
   } by {
     clearance.track_closes_gradually(track, obstacle.shape)
@@ -168,8 +221,28 @@ fn first_contact(clearances: [Clearance], margin: Millimeters) -> Failure? {
 }
 
 fn tightest(clearances: [Clearance]) -> List<Clearance> {
+  claim lists_each_once(result)
+  claim every kept in result {
+    any found in clearances { identical(found, kept) }
+  }
+
+  claim every found in clearances {
+    any kept in result {
+      kept.obstacle == found.obstacle and kept.millimeters <= found.millimeters
+    }
+  }
+
+  sorted = clearances.sorted_by(other => other.millimeters)
   var by_obstacle = Map<Text, Clearance>()
-  for found in clearances.sorted_by(other => other.millimeters) {
+  for index, found in sorted {
+    invariant every label, kept in by_obstacle {
+      kept.obstacle == label and (any seen in sorted[..index] { identical(seen, kept) })
+    }
+
+    invariant every seen in sorted[..index] {
+      by_obstacle.get(seen.obstacle) is some(kept) and kept.millimeters <= seen.millimeters
+    }
+
     if not by_obstacle.has(found.obstacle) { by_obstacle[found.obstacle] = found }
   }
 
