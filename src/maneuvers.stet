@@ -45,7 +45,9 @@ pub fn attempt(
 
   // A maneuver passes only if the whole route was driven, and nothing was found to be too close.
   claim if result.outcome is :passed(_) {
-    driver.follow never failed and Track.advance never failed
+    driver.follow never failed
+      and Track.advance never failed
+      and driver.follow.calls.size == route.legs.size
   }
 
   claim if result.outcome is :passed(_) {
@@ -70,6 +72,18 @@ pub fn attempt(
     :passed(listed) => every found in listed { is_real(found, result.track, obstacles) }
     :failed(failure) => if failure.fault is :too_close(found) {
       is_real(found, result.track, obstacles) and found.millimeters < max(margin, 1)
+    }
+  }
+
+  // An entry that passes goes from clear of its slot to inside it, and an exit ends clear of it.
+  claim if result.outcome is :passed(_) { meets_goal(result.track, goal) }
+
+  // A maneuver fails only if the driver gave up, something was too close, or it missed its goal.
+  claim if result.outcome is :failed(failure) {
+    match failure.fault {
+      :overrun(_) | :lost(_) => driver.follow failed _
+      :too_close(_) => true
+      :starts_in_slot | :not_parked(_) | :still_in_slot => not meets_goal(result.track, goal)
     }
   }
 
@@ -134,8 +148,40 @@ spec fn is_real(found: Clearance, track: Track, obstacles: [Obstacle]) -> Bool {
     }
 }
 
+pub spec fn meets_goal(track: Track, goal: Goal) -> Bool {
+  match goal {
+    :pass_through => true
+    :enter(slot) => stands_clear(track, 0, slot) and ends_inside(track, slot)
+    :leave(slot) => stands_clear(track, track.steps.size, slot)
+  }
+}
+
+// After this many steps, no body touches the slot.
+spec fn stands_clear(track: Track, steps: Int, slot: Shape) -> Bool {
+  every body in 0..=track.rig.trailers.size {
+    if track.rig.outline(track.pose(steps), body) returns outline { outline.gap(slot) > 0.0 }
+  }
+}
+
+// Every trailer ends inside the slot, and so does a tractor that has none.
+spec fn ends_inside(track: Track, slot: Shape) -> Bool {
+  every body in 0..=track.rig.trailers.size {
+    if track.rig.outline(track.pose(track.steps.size), body) returns outline {
+      slot.encloses(outline) or (body == 0 and track.rig.trailers.size > 0)
+    }
+  }
+}
+
 // Drives each leg in turn, and returns why the rig stopped short, if it did.
 fn drive(edit track: Track, route: Route) -> Failure? {
+  claim identical(track.rig, old track.rig) and identical(track.start, old track.start)
+  claim match result {
+    some(failure) => failure.fault is :overrun(_) | :lost(_) and driver.follow failed _
+    none => driver.follow never failed
+      and Track.advance never failed
+      and driver.follow.calls.size == route.legs.size
+  }
+
   for leg in route.legs {
     var waypoints = copy leg.waypoints
     if leg.parks_in is some(slot) { waypoints.push(parking_spot(track.rig, leg.gear, slot)) }
@@ -215,6 +261,13 @@ fn measure(track: Track, obstacles: [Obstacle], margin: Millimeters) -> List<Cle
 }
 
 fn first_contact(clearances: [Clearance], margin: Millimeters) -> Failure? {
+  claim (result is none) == every found in clearances { found.millimeters >= max(margin, 1) }
+  claim if result is some(failure) {
+    failure.fault is :too_close(first)
+      and first.millimeters < max(margin, 1)
+      and any found in clearances { identical(found, first) }
+  }
+
   contacts = clearances.filter(found => is_too_close(found.millimeters, margin))
   first = try contacts.min_by(contact => contact.step)
   Failure { fault: :too_close(first), step: first.step, at: first.at }
@@ -250,12 +303,23 @@ fn tightest(clearances: [Clearance]) -> List<Clearance> {
 }
 
 fn bad_start(track: Track, goal: Goal) -> Failure? {
+  claim (result is none) == if goal is :enter(slot) { stands_clear(track, 0, slot) } else { true }
+  claim if result is some(failure) { failure.fault is :starts_in_slot }
+
   :enter(slot) = goal else return none
   if is_clear_of(track.rig, track.start, slot) { return none }
   Failure { fault: :starts_in_slot, step: 0, at: track.start.axles[0].at }
 }
 
 fn bad_end(track: Track, goal: Goal) -> Failure? {
+  claim (result is none) == match goal {
+    :pass_through => true
+    :enter(slot) => ends_inside(track, slot)
+    :leave(slot) => stands_clear(track, track.steps.size, slot)
+  }
+
+  claim if result is some(failure) { failure.fault is :not_parked(_) | :still_in_slot }
+
   rig = track.rig
   end = track.end()
   fault: Fault = match goal {

@@ -92,6 +92,36 @@ test "parking centers the trailers, or a rigid truck, in a slot with 2 cm to spa
   expect if spare > 0.0 { outcome is :passed(_) } else { outcome.fault() is some(:not_parked(_)) }
 }
 
+test "a double isn't parked if any one of its trailers is outside the slot" {
+  (wide, gear) = (each(0..3), each(Gear.all))
+  var rig = double()
+  rig.trailers[wide].body.width = 3.7
+  slot = slot_for(gear, 26.0)
+  route = Route { name: "in", legs: [park(gear, slot)] }
+  expect attempt(rig, at_origin(rig), route, :enter(slot), [], 0).outcome.fault()
+    == :not_parked(wide + 1)
+}
+
+test "a double that backs too far leaves its last trailer outside the slot" {
+  route = Route { name: "in", legs: [leg(:reverse, [(-53.8, 0.0)])] }  // Its tail is 2.25 m behind.
+  outcome =
+    attempt(double(), at_origin(double()), route, :enter(slot_for(:reverse, 26.0)), [], 0).outcome
+  expect outcome.fault() == :not_parked(3)
+}
+
+test "a rig is in a slot while any one of its bodies is" {
+  body = each(0..4)
+  var rig = double()
+  if body == 0 { rig.tractor.width = 4.0 } else { rig.trailers[body - 1].body.width = 4.0 }
+
+  beside = Shape.rectangle(point(-40.0, 3.7), toward(0.0), 60.0, 3.6)
+  route = Route { name: "r", legs: [leg(:forward, [(1.0, 0.0)])] }
+  expect attempt(rig, at_origin(rig), route, :enter(beside), [], 0).outcome.fault()
+    is some(:starts_in_slot)
+  expect attempt(rig, at_origin(rig), route, :leave(beside), [], 0).outcome.fault()
+    is some(:still_in_slot)
+}
+
 test "an entry starts outside its slot, and an exit ends outside it" {
   slot = Shape.rectangle(point(-15.0, 0.0), toward(0.0), 17.0, 3.6)
   expect outcome_of([], [], :enter(slot)).fault() is some(:starts_in_slot)
