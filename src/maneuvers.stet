@@ -105,6 +105,7 @@ pub fn attempt(
 
 // No body ever touches the obstacle, or comes inside the margin.
 pub spec fn keeps_clear(track: Track, obstacle: Shape, margin: Int) -> Bool {
+  opaque
   every body in 0..=track.rig.trailers.size {
     if track.outlines(body) returns outlines and gap_follows_corners(outlines, obstacle) {
       every outline in outlines { room(outline, obstacle) >= max(margin, 1) }
@@ -149,6 +150,7 @@ spec fn is_real(found: Clearance, track: Track, obstacles: [Obstacle]) -> Bool {
 }
 
 pub spec fn meets_goal(track: Track, goal: Goal) -> Bool {
+  opaque
   match goal {
     :pass_through => true
     :enter(slot) => stands_clear(track, 0, slot) and ends_inside(track, slot)

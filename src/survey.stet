@@ -1,8 +1,9 @@
 // Decides which slots a rig can use.
 import ./clearance { Millimeters }
-import ./maneuvers { Maneuver, attempt }
+import ./maneuvers { Maneuver, attempt, keeps_clear, meets_goal }
 import ./plans { Obstacle, Plan, Slot, Trip }
 import ./rigs { Rig }
+import ./tracks { Track }
 
 // One way into a slot and, if it got in, each way out from where it stopped.
 pub data Visit { entry: Maneuver, exits: List<Maneuver> }
@@ -25,10 +26,25 @@ pub fn check_slots(plan: Plan, rig: Rig, observe: fn(Str, [Visit])) -> Map<Text,
       }
   }
 
+  // Each slot's verdict is the rule's verdict on its own entries and exits.
+  claim every name, slot in plan.slots {
+    result.get(name) == verdict_on(visits_to(plan, rig, name, slot))
+  }
+
+  // No rig is sent to a slot unless it can park there and get away again, and hit nothing.
+  claim every name, slot in plan.slots {
+    if result.get(name) is some(:usable) {
+      any tried in visits_to(plan, rig, name, slot) {
+        any exit in tried.exits {
+          is_safe_round_trip(plan, rig, name, slot, tried.entry.track, exit.track)
+        }
+      }
+    }
+  }
+
   var verdicts = Map<Text, Verdict>()
   for name, slot in plan.slots {
-    obstacles = obstacles_with_full_slots(plan, name)
-    visits = slot.entries.map(entry => visit(rig, slot, entry, obstacles, plan.margin))
+    visits = visits_to(plan, rig, name, slot)
     observe(name, visits)
     verdicts[name] = verdict_on(visits)
   }
@@ -37,8 +53,61 @@ pub fn check_slots(plan: Plan, rig: Rig, observe: fn(Str, [Visit])) -> Map<Text,
 }
 
 pub fn check_through_route(plan: Plan, rig: Rig, trip: Trip) -> Maneuver {
+  // A route passes only if the rig keeps the plan's margin from everything, with every slot full.
+  claim if result.outcome is :passed(_) { is_safe(result.track, plan, none) }
+  claim identical(result.track.rig, rig)
+    and identical(result.track.start, rig.straight_pose(trip.start))
+
   obstacles = obstacles_with_full_slots(plan, none)
   attempt(rig, rig.straight_pose(trip.start), trip.route, :pass_through, obstacles, plan.margin)
+}
+
+// The rig keeps the plan's margin from each of its obstacles, and from each slot but the empty one.
+spec fn is_safe(track: Track, plan: Plan, empty_slot: Str?) -> Bool {
+  (every obstacle in plan.obstacles { keeps_clear(track, obstacle.shape, plan.margin) })
+    and every name, slot in plan.slots {
+      empty_slot == name or keeps_clear(track, slot.shape, plan.margin)
+    }
+}
+
+// The rig gets into the slot, and then out again from just where it stopped.
+spec fn is_safe_round_trip(
+  plan: Plan,
+  rig: Rig,
+  name: Str,
+  slot: Slot,
+  way_in: Track,
+  way_out: Track,
+) -> Bool {
+  identical(way_in.rig, rig)
+    and meets_goal(way_in, :enter(slot.shape))
+    and is_safe(way_in, plan, name)
+    and identical(way_out.rig, rig)
+    and identical(way_out.start, way_in.end())
+    and meets_goal(way_out, :leave(slot.shape))
+    and is_safe(way_out, plan, name)
+}
+
+// Tries each of a slot's entries, with all the other slots full.
+pub fn visits_to(plan: Plan, rig: Rig, name: Str, slot: Slot) -> List<Visit> {
+  claim result.size == slot.entries.size
+  claim every index, trip in slot.entries {
+    identical(
+      result[index],
+      visit(rig, slot, trip, obstacles_with_full_slots(plan, name), plan.margin),
+    )
+  }
+
+  claim every tried in result {
+    every exit in tried.exits {
+      if exit.outcome is :passed(_) {
+        is_safe_round_trip(plan, rig, name, slot, tried.entry.track, exit.track)
+      }
+    }
+  }
+
+  obstacles = obstacles_with_full_slots(plan, name)
+  slot.entries.map(entry => visit(rig, slot, entry, obstacles, plan.margin))
 }
 
 fn obstacles_with_full_slots(plan: Plan, empty_slot: Str?) -> List<Obstacle> {
@@ -65,6 +134,39 @@ fn visit(rig: Rig, slot: Slot, trip: Trip, obstacles: [Obstacle], margin: Millim
   claim result.exits.size == if result.entry.outcome is :passed(_) { slot.exits.size } else { 0 }
   claim every exit in result.exits { identical(exit.track.start, result.entry.track.end()) }
 
+  // They are this slot's own routes, driven by this rig.
+  claim identical(
+    result.entry,
+    attempt(rig, rig.straight_pose(trip.start), trip.route, :enter(slot.shape), obstacles, margin),
+  )
+  claim every index, exit in result.exits {
+    identical(
+      exit,
+      attempt(
+        rig,
+        result.entry.track.end(),
+        slot.exits[index],
+        :leave(slot.shape),
+        obstacles,
+        margin,
+      ),
+    )
+  }
+
+  // An exit that passes completes a round trip that kept clear of every obstacle.
+  claim every exit in result.exits {
+    if exit.outcome is :passed(_) {
+      meets_goal(result.entry.track, :enter(slot.shape))
+        and meets_goal(exit.track, :leave(slot.shape))
+        and identical(result.entry.track.rig, rig)
+        and identical(exit.track.rig, rig)
+        and every obstacle in obstacles {
+          keeps_clear(result.entry.track, obstacle.shape, margin)
+            and keeps_clear(exit.track, obstacle.shape, margin)
+        }
+    }
+  }
+
   start = rig.straight_pose(trip.start)
   entry = attempt(rig, start, trip.route, :enter(slot.shape), obstacles, margin)
   var exits = List<Maneuver>()
@@ -89,6 +191,10 @@ fn verdict_on(visits: [Visit]) -> Verdict {
   } {
     result is not :usable
   }
+
+  // The other verdicts say how far the rig got.
+  claim (result is :untried) == visits.is_empty()
+  claim (result is :usable | :trapped) == any tried in visits { tried.entry.outcome is :passed(_) }
 
   if visits.is_empty() { return :untried }
   if visits.any(tried => tried.is_round_trip()) { return :usable }

@@ -60,6 +60,54 @@ test "an entry or a through route can't cross another slot" {
   expect not check_through_route(plan, semi(), through).has_passed()
 }
 
+test "a through route keeps the plan's margin from obstacles and from slots" {
+  var plan = Plan {}
+  if each(true, false) {
+    plan.obstacles.push(post("p", -35.0, 2.0005))
+  } else {
+    plan.slots["B"] = Slot { shape: bay(3.8005) }
+  }
+
+  through = trip(leg(:reverse, [(-40.0, 0.0)]))
+  expect check_through_route(Plan { ..plan, margin: 680 }, semi(), through).has_passed()
+  expect not check_through_route(Plan { ..plan, margin: 681 }, semi(), through).has_passed()
+}
+
+// Returns a slot whose routes earn it this verdict. Those routes are all named after it.
+fn slot_that_is(verdict: Verdict, y: F64) -> Slot {
+  way_in = if verdict is :unreachable {
+    leg(:reverse, [(-20.0, y)])
+  } else {
+    park(:reverse, bay(y))
+  }
+
+  way_out = leg(:forward, [(if verdict is :trapped { -25.0 } else { 0.0 }, y)])
+  entry = Trip {
+    start: Axle(point(0.0, y), 0.0),
+    route: Route { name: verdict.name, legs: [way_in] },
+  }
+
+  Slot {
+    shape: bay(y),
+    entries: if verdict is :untried { [] } else { [entry] },
+    exits: [Route { name: verdict.name, legs: [way_out] }],
+  }
+}
+
+test "each slot is judged by its own maneuvers, whatever became of the one before" {
+  (first, second) = (each(Verdict.all), each(Verdict.all))
+  plan = Plan {
+    slots: Map.of_pairs([("A", slot_that_is(first, 0.0)), ("B", slot_that_is(second, 3.6))]),
+  }
+
+  expected: Map<Text, Verdict> = Map.of_pairs([("A", first), ("B", second)])
+  found = check_slots(plan, semi(), (name, visits) => {
+    expect visits.all(tried => tried.entry.route == expected.get(name)?.name)
+  })
+
+  expect found == expected
+}
+
 // This shares no geometry with the program.
 fn room_around(spot: Point, body: Body, axle: Axle) -> F64 {
   (east, north) = (spot.x - axle.at.x, spot.y - axle.at.y)
