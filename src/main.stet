@@ -40,6 +40,15 @@ fn run(options: Options) {
 }
 
 fn narrowed(take plan: Plan, options: Options) -> Plan {
+  // No option takes anything out of the yard, or changes its margin.
+  claim if succeeds {
+    result.margin == old plan.margin
+      and identical(result.obstacles, old plan.obstacles)
+      and every name, slot in old plan.slots {
+        result.slots.get(name) is some(kept) and identical(kept.shape, slot.shape)
+      }
+  }
+
   if options.rig is some(name) {
     plan.rigs.retain(rig => rig.name == name)
     if plan.rigs.is_empty() {

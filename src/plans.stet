@@ -40,6 +40,13 @@ pub fn Slot.mouth(self) -> Point { @shape.center - @shape.axis * @shape.half_len
 
 // Drops every route but those into and out of one slot. The other slots stay, since they're full.
 pub fn Plan.keep_routes_for(edit self, kept: Str) {
+  claim identical(self, Plan { ..old self, slots: @slots, through_routes: [] })
+  claim every name: Text { @slots.has(name) == (old @slots).has(name) }
+  claim every name, before in old @slots {
+    @slots.get(name) is some(after)
+      and identical(after, if name == kept { before } else { Slot { shape: before.shape } })
+  }
+
   @through_routes.clear()
   for name, edit slot in @slots {
     if name != kept { slot = Slot { shape: slot.shape } }

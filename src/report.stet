@@ -4,9 +4,17 @@ import ./drawing { Drawing }
 import ./listing { Listing }
 import ./plans { Plan }
 import ./rigs { Rig }
-import ./survey { Verdict }
+import ./survey { Verdict, verdict_on, visits_to }
 
 pub fn write(plan: Plan, columns: Int) -> Text {
+  // Each rig is summed up once, in turn, and by the verdicts on its own maneuvers.
+  claim summary_rows.calls.size == plan.rigs.size
+  claim before summary_rows(rig, verdicts) {
+    plan.rigs.get(summary_rows.calls.size) is some(next)
+      and identical(rig, next)
+      and are_verdicts_for(plan, rig, verdicts)
+  }
+
   var report = "", summary: List<List<Text>> = [["Rig", "Verdict", "Count", "Slots"]]
   for rig in plan.rigs {
     (section, verdicts) = check_rig(plan, rig, columns)
@@ -17,7 +25,15 @@ pub fn write(plan: Plan, columns: Int) -> Text {
   "{report}== Slots ==\n\n{unicode.format_table(summary, [:left, :left, :right])}"
 }
 
+spec fn are_verdicts_for(plan: Plan, rig: Rig, verdicts: Map<Text, Verdict>) -> Bool {
+  (every name, _ in verdicts { plan.slots.has(name) }) and every name, slot in plan.slots {
+    if visits_to(plan, rig, name, slot) returns visits { verdicts.get(name) == verdict_on(visits) }
+  }
+}
+
 fn check_rig(plan: Plan, rig: Rig, columns: Int) -> (Text, Map<Text, Verdict>) {
+  claim are_verdicts_for(plan, rig, result.1)
+
   var maneuvers = Listing(), ground = Drawing(plan, columns)
   for trip in plan.through_routes {
     maneuver = survey.check_through_route(plan, rig, trip)
@@ -37,12 +53,40 @@ fn check_rig(plan: Plan, rig: Rig, columns: Int) -> (Text, Map<Text, Verdict>) {
 }
 
 fn summary_rows(rig: Rig, verdicts: Map<Text, Verdict>) -> List<List<Text>> {
+  // The usable slots always have a row, and so does each other verdict that some slot got.
+  claim every verdict in Verdict.all {
+    slots = slots_that_are(verdict, verdicts)
+    if verdict is :usable or slots.size > 0 {
+      result.has(summary_row(rig, verdict, slots, verdicts.size))
+    }
+  }
+
+  claim every row in result {
+    any verdict in Verdict.all {
+      row == summary_row(rig, verdict, slots_that_are(verdict, verdicts), verdicts.size)
+    }
+  }
+
   var rows = List<List<Text>>()
   for verdict in Verdict.all {
-    slots = verdicts.keys().filter(slot => verdicts.get(slot) == verdict)
+    slots = slots_that_are(verdict, verdicts)
     if slots.is_empty() and verdict is not :usable { continue }
-    rows.push([rig.name, verdict.name, "{slots.size} of {verdicts.size}", slots.join(" ")])
+    rows.push(summary_row(rig, verdict, slots, verdicts.size))
   }
 
   rows
+}
+
+fn summary_row(rig: Rig, verdict: Verdict, slots: [Text], total: Int) -> List<Text> {
+  [rig.name, verdict.name, "{slots.size} of {total}", slots.join(" ")]
+}
+
+fn slots_that_are(verdict: Verdict, verdicts: Map<Text, Verdict>) -> List<Text> {
+  // A slot is named under its own verdict and no other, and only once.
+  claim every name: Text { result.has(name) == (verdicts.get(name) == verdict) }
+  claim every later in 0..result.size {
+    every earlier in 0..later { result[earlier] != result[later] }
+  }
+
+  verdicts.keys().filter(slot => verdicts.get(slot) == verdict)
 }

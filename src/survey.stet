@@ -179,7 +179,7 @@ fn visit(rig: Rig, slot: Slot, trip: Trip, obstacles: [Obstacle], margin: Millim
   Visit { entry, exits }
 }
 
-fn verdict_on(visits: [Visit]) -> Verdict {
+pub fn verdict_on(visits: [Visit]) -> Verdict {
   // A slot is usable just if some entry passed, and so did an exit that followed that entry.
   claim (result is :usable) == any tried in visits {
     tried.entry.outcome is :passed(_) and any exit in tried.exits { exit.outcome is :passed(_) }

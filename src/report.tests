@@ -1,0 +1,177 @@
+import random
+import ./driver
+import ./geometry { Point, point }
+import ./model { Polygon, Thing, bodies, distance, is_inside, offset, rectangle }
+import ./parser
+import ./rigs { Axle, Body, Pose }
+import ./samples { between, double, semi, truck }
+import ./tracks { Gear, Track }
+
+test "the summary has a row for the usable slots, even if there are none" {
+  verdicts: Map<Text, Verdict> = Map.of_pairs([("B", :untried), ("C", :trapped), ("A", :untried)])
+  expect summary_rows(semi(), verdicts).map(row => row.join("|"))
+    == ["semi|usable|0 of 3|", "semi|trapped|1 of 3|C", "semi|untried|2 of 3|B A"]
+}
+
+// A rig backs from `start` until its last axle is at `stop`, and then drives out by `way_out`.
+data Bay { name: Text, polygon: Polygon, start: Axle, stop: Point, way_out: List<Point> }
+
+// A plan, both as its text and as the model sees it.
+data Yard { text: Text, rig: Rig, margin: Int, things: List<Thing> = [], bays: List<Bay> = [] }
+
+fn spell(spot: Point) -> Text { "{spot.x},{spot.y}" }
+
+fn spell_body(body: Body) -> Text {
+  "wheelbase {body.wheelbase} width {body.width}"
+    + " front {body.front_overhang} rear {body.rear_overhang}"
+}
+
+fn spell_rig(rig: Rig) -> Text {
+  var text = "rig {rig.name}\ntractor {spell_body(rig.tractor)} steering 40\n"
+  for trailer in rig.trailers {
+    text.add("trailer {spell_body(trailer.body)} hitch {trailer.hitch_offset} fold 70\n")
+  }
+
+  text
+}
+
+// Adds a slot with an entry and an exit, each of which is sometimes too short or off its line.
+fn Yard.add_bay(edit self, edit rng: random.Rng, name: Str, mouth: Point, heading: F64) {
+  length = if @rig.trailers.size > 1 { 28.0 } else { 18.0 }
+  (width, degrees) = (between(edit rng, 3.0, 4.0), heading.to_degrees())
+  start = offset(mouth, heading, 1.0 - length + between(edit rng, -4.0, 1.0), 0.0)
+  stop = offset(mouth, heading, length - between(edit rng, 2.8, 4.0), between(edit rng, -0.3, 0.3))
+  corner = offset(mouth, heading, between(edit rng, -length, -10.0), 0.0)
+  end = offset(corner, heading, between(edit rng, -20.0, -8.0), between(edit rng, -9.0, 9.0))
+  @text.add("""
+    slot {name} at {spell(mouth)} heading {degrees} length {length} width {width}
+    entry in for {name} from {spell(start)} heading {degrees - 180.0}
+      reverse @{spell(stop - mouth)}
+    exit out for {name}
+      forward {spell(corner)} {spell(end)}
+
+    """)
+  @bays.push(Bay {
+    name,
+    polygon: rectangle(mouth, heading, 0.0, length, width),
+    start: Axle(start, (degrees - 180.0).to_radians()),
+    stop,
+    way_out: [corner, end],
+  })
+}
+
+// Adds a post, a fence with a bend in it, or a parked trailer.
+fn Yard.add_obstacle(edit self, edit rng: random.Rng, name: Str, at: Point) {
+  heading = between(edit rng, 0.0, 6.0)
+  match rng.below(3) {
+    0 => {
+      radius = F64(rng.below(3)) * 0.3
+      @text.add("post {name} at {spell(at)} radius {radius}\n")
+      @things.push(Thing { label: "post {name}", polygon: [at; 4], radius })
+    }
+    1 => {
+      (from, to) = (offset(at, heading, 6.0, 0.0), offset(at, heading, 0.0, 6.0))
+      @text.add("fence {name} {spell(from)} {spell(at)} {spell(to)}\n")
+      @things.push(Thing { label: "fence {name}", polygon: [from, from, at, at] })
+      @things.push(Thing { label: "fence {name}", polygon: [at, at, to, to] })
+    }
+    else => {
+      @text.add("parked {name} at {spell(at)} heading {heading.to_degrees()} length 8 width 2.6\n")
+      polygon = rectangle(at, heading, 0.0, 8.0, 2.6)
+      @things.push(Thing { label: "parked trailer {name}", polygon })
+    }
+  }
+}
+
+// Returns a yard of two slots side by side, at any angle, with two obstacles near the way to them.
+fn random_yard(edit rng: random.Rng) -> Yard {
+  rig = [truck(), semi(), double()][rng.below(3)]
+  margin = rng.below(3) * 300
+  var yard = Yard { text: "margin {F64(margin) / 1000.0}\n{spell_rig(rig)}", rig, margin }
+
+  mouth = point(between(edit rng, -900.0, 900.0), between(edit rng, -900.0, 900.0))
+  heading = between(edit rng, 0.0, 6.0)
+  yard.add_bay(edit rng, "A", mouth, heading)
+  yard.add_bay(edit rng, "B", offset(mouth, heading, 0.0, 4.0), heading)
+  for name in ["x", "y"] {
+    at = offset(mouth, heading, between(edit rng, -50.0, 20.0), between(edit rng, -12.0, 16.0))
+    yard.add_obstacle(edit rng, name, at)
+  }
+
+  yard
+}
+
+// Returns none if the driver gives up.
+fn Yard.drive(self, start: Pose, gear: Gear, waypoints: [Point]) -> Track? {
+  var track = Track(@rig, start)
+  driver.follow(edit track, gear, waypoints, 12.0) catch _ { return none }
+  track
+}
+
+// Returns the clearances that should be listed, or none if something is too close.
+fn Yard.room(self, bay: Bay, track: Track) -> List<Text>? {
+  full = @bays
+    .filter(other => other.name != bay.name)
+    .map(other => Thing { label: "slot {other.name}", polygon: other.polygon })
+  var listed = List<Text>()
+  for label, millimeters in model.clearances(track, @things + full) {
+    if millimeters <= 0 or millimeters < @margin { return none }
+    if millimeters <= @margin + 2000 {
+      listed.push("{(F64(millimeters / 10) / 100.0).to_fixed(2)} {label}")
+    }
+  }
+
+  if listed.is_empty() { ["all over 2.00"] } else { listed.sorted() }
+}
+
+fn Bay.is_clear(self, track: Track, steps: Int) -> Bool {
+  bodies(track, steps).all(body => distance(body, @polygon) > 0.0)
+}
+
+fn Bay.holds(self, track: Track) -> Bool {
+  rig = bodies(track, track.steps.size)
+  rig.last_items(max(rig.size - 1, 1)).all(body => body.all(corner => is_inside(corner, @polygon)))
+}
+
+// Returns a slot's verdict, and the clearances of its entry and its exit if they pass.
+fn Yard.judge(self, bay: Bay) -> (Str, List<Text>?, List<Text>?) {
+  entry = @drive(@rig.straight_pose(bay.start), :reverse, [bay.stop])
+    else return ("unreachable", none, none)
+  room_in = @room(bay, entry)
+  if room_in is none or not bay.is_clear(entry, 0) or not bay.holds(entry) {
+    return ("unreachable", none, none)
+  }
+
+  exit = @drive(entry.end(), :forward, bay.way_out) else return ("trapped", room_in, none)
+  room_out = @room(bay, exit)
+  if room_out is none or not bay.is_clear(exit, exit.steps.size) {
+    return ("trapped", room_in, none)
+  }
+
+  ("usable", room_in, room_out)
+}
+
+// Returns the clearances on a maneuver's line of the report, or none if it has none.
+fn printed_room(report: Str, slot: Str, kind: Str) -> List<Text>? {
+  line = try report.lines().first_where(row => row.words().list().first_items(2) == [slot, kind])
+  if line.contains("FAILED") { return none }
+  listed = line.split_text("°").last() else panic("a line has an end")
+  listed.trim().split_text(", ").map(item => copy item).sorted()
+}
+
+fn printed_verdicts(report: Str, slot: Str) -> List<Str> {
+  summary = report.cut_text("== Slots ==").1 else panic("a report ends with its summary")
+  summary.lines().filter(row => row.words().has(slot)).filter_map(row => row.words().get(1))
+}
+
+test "a report's verdicts and clearances are those of a plain model" (seed: u64) {
+  var rng = random.new(seed)
+  yard = random_yard(edit rng)
+  report = write(parser.parse(yard.text), 20)
+  for bay in yard.bays {
+    (verdict, room_in, room_out) = yard.judge(bay)
+    expect printed_verdicts(report, bay.name) == [verdict]
+    expect printed_room(report, bay.name, "entry") == room_in
+    expect printed_room(report, bay.name, "exit") == room_out
+  }
+}
