@@ -43,6 +43,44 @@ test "no slot can be given twice, by name or by place" {
   expect mistake_in("row A count 2 step 3.5,0 at 0,0 {bay}") == "1: slot A2 overlaps slot A1"
 }
 
+test "slots may overlap by just under 2 cm, side by side or end to end" {
+  (overlap, mistake) = each((0.019, "none"), (0.021, "2: slot B overlaps slot A"))
+  side = each(1.0, -1.0)
+  (x, y) = each((side * (3.6 - overlap), 0.0), (0.0, side * (17.0 - overlap)))
+  expect mistake_in("slot A at 0,0 {bay}\nslot B at {x},{y} {bay}") == mistake
+}
+
+test "a slot can't lie inside another, or across it" {
+  other = each("at 0,5 heading north length 2 width 1", "at -8,8 heading east length 17 width 3")
+  expect mistake_in("slot A at 0,0 {bay}\nslot B {other}") == "2: slot B overlaps slot A"
+  expect mistake_in("slot B {other}\nslot A at 0,0 {bay}") == "2: slot A overlaps slot B"
+}
+
+// The stride is only tested for rigs and yards in these ranges.
+test "each number is accepted at the ends of its range, and refused beyond them" {
+  tractor = "rig r\ntractor"
+  route = "route r from 0,0 heading east"
+  (start, label, low, high) = each(
+    ("{tractor} width 2 front 1 rear 1 steering 40", "wheelbase", 0.5, 50.0),
+    ("{tractor} wheelbase 6 front 1 rear 1 steering 40", "width", 0.5, 50.0),
+    ("{tractor} wheelbase 6 width 2 rear 1 steering 40", "front", 0.0, 50.0),
+    ("{tractor} wheelbase 6 width 2 front 1 steering 40", "rear", 0.0, 50.0),
+    ("{tractor} wheelbase 6 width 2 front 1 rear 1", "steering", 1.0, 80.0),
+    ("{rig}\ntrailer wheelbase 9 width 2 front 1 rear 1 hitch 0", "fold", 1.0, 120.0),
+    ("{rig}\ntrailer wheelbase 9 width 2 front 1 rear 1 fold 70", "hitch", -6.0, 6.0),
+    ("slot A at 0,0 heading east width 3", "length", 0.5, 10_000.0),
+    ("slot A at 0,0 heading east length 9", "width", 0.5, 10_000.0),
+    ("slot A at 0,0 length 9 width 3", "heading", -360.0, 360.0),
+    ("post p at 0,0", "radius", 0.0, 10_000.0),
+    ("{route}\nforward 9,0", "radius", 0.5, 10_000.0),
+    ("", "margin", 0.0, 10_000.0),
+  )
+  for number in [low, high] { expect mistake_in("{start} {label} {number}") == "none" }
+  for number in [low - 0.01, high + 0.01] {
+    expect mistake_in("{start} {label} {number}").contains(": {label} must be a number from")
+  }
+}
+
 test "a mistake is reported with its line" {
   expect mistake_in("\nfense f 0,0 1,1") == "2: `fense` isn't a statement"
   expect mistake_in("fence 0,0 1,1 2,2") == "1: `fence` needs a name before its points"
@@ -56,7 +94,12 @@ test "a mistake is reported with its line" {
   expect mistake_in("margin 1\nmargin 0") == "2: there's already a margin"
   expect mistake_in("row A count 0") == "1: count must be at least 1"
   expect mistake_in("row A count 9999 step 4,0") == "1: the row is longer than 10000 m"
+  expect mistake_in("row A count 3 step 5000,0 at 0,0 {bay}") == "none"
+  expect mistake_in("row A count 1.5") == "1: count must be a whole number"
+  expect mistake_in("slot A,B at 0,0 {bay}") == "1: the name of a slot can't have a comma"
+  expect mistake_in("post") == "1: `post` needs a name"
   expect mistake_in("post \u{1b}") == "1: it has a control character"
+  expect mistake_in("post a\u{1b}[2J") == "1: it has a control character"
   expect mistake_in([0xff]) == "1: it isn't UTF-8"
 }
 
@@ -65,6 +108,8 @@ test "a rig has to make sense" {
   expect mistake_in(short) == "1: `trailer` belongs under `rig`"
   expect mistake_in("rig r\n{short}") == "1: a rig begins with a `tractor` line"
   expect mistake_in("{rig}\ntractor") == "3: a rig has only one tractor"
+  expect mistake_in("{rig} steering 30") == "2: didn't expect `steering`"
+  expect mistake_in("{rig}\n{short} hitch 0 width 3") == "3: didn't expect `width`"
   expect mistake_in("{rig}\n{rig}") == "3: there's already a rig named semi"
   expect mistake_in("{rig}\n{short} hitch -7") == "3: hitch must be a number from -6 to 6, not `-7`"
   expect mistake_in("{rig}\n{short} hitch 2")
