@@ -19,6 +19,7 @@ test is_too_close {
 test "a clearance is the gap less half a stride" {
   post = Shape.circle(point(12.0, 2.0), 0.25)
   expect approach(truck_track(0.0, 600).outlines(0), post, 0, 2000)?.clearance == 480
+  expect approach(truck_track(0.0, 600).outlines(0), post, 0, 480)?.clearance == 480
   expect approach(truck_track(0.0, 600).outlines(0), post, 0, 479) is none
 }
 

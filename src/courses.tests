@@ -21,10 +21,17 @@ test "a corner between short runs gets a smaller radius" {
 test "repeated waypoints count once" {
   expect through([(0.0, 0.0), (0.0, 0.0)])?.length == 0.0
   expect through([(0.0, 0.0), (5.0, 0.0), (5.0, 0.0), (9.0, 0.0)])?.length == 9.0
+  expect through([(-5.0, 0.0), (5.0, 0.0), (5.0, 0.005)])?.length == 10.0
 }
 
 test "a course can't double back" {
   expect through([(0.0, 0.0), (20.0, 0.0), (0.0, 1.0)]) is none
+}
+
+test "a corner doubles back from 136 degrees, to either side" {
+  (degrees, is_allowed) = each((135.9, true), (136.1, false))
+  end = point(20.0, 0.0) + toward(degrees.to_radians() * each(1.0, -1.0)) * 20.0
+  expect (through([(0.0, 0.0), (20.0, 0.0), (end.x, end.y)]) is not none) == is_allowed
 }
 
 test "a course runs from its first waypoint to its last without a jump" (seed: u64) {

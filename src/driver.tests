@@ -57,6 +57,13 @@ test "a rig that can't get onto its route has lost it" {
   expect driven(rig, :forward, 12.0, [(0.1, 40.0)]) fails Lost.strays
 }
 
+// To get this far to the side, the tractor rolls about the square root of six times as far.
+test "a rig may roll up to ten times the length of a leg" {
+  rig = Rig { ..truck(), steering_limit: 1.5 }
+  expect driven(rig, :forward, 12.0, [(0.0001, 0.09)]) succeeds
+  expect driven(rig, :forward, 12.0, [(0.0001, 0.04)]) fails Lost.strays
+}
+
 test "any rig on any route either fails or ends near the last waypoint" (seed: u64, gear: Gear) {
   var rng = random.new(seed)
   rig = Rig { ..random_rig(edit rng), steering_limit: between(edit rng, 0.5, 1.4) }

@@ -26,6 +26,28 @@ test "a rectangle is enclosed only if all its corners are" {
   expect not body().encloses(Shape.rectangle(point(1.0, 0.0), toward(0.02), 8.0, 1.8))
 }
 
+test "one corner outside is enough, past any side" {
+  square = Shape.rectangle(point(-5.0, 0.0), toward(0.0), 10.0, 10.0)
+  half = 0.5.sqrt()  // Each corner of the diamond is 1 m from its center.
+  diamond = Shape { ..square, axis: toward(pi / 4.0), half_length: half, half_width: half }
+  outward = toward(F64(each(0..4)) * pi / 2.0)
+  expect square.encloses(Shape { ..diamond, center: outward * 3.999 })
+  expect not square.encloses(Shape { ..diamond, center: outward * 4.001 })
+}
+
+test "the place of a contact is the closest corner, whichever shape it belongs to" {
+  slanted = Shape.segment(point(9.0, 4.0), point(13.0, 0.0))
+  pointing = Shape.segment(point(3.0, 2.0), point(3.0, 8.0))
+  (fence, closest) = each((slanted, point(10.0, 1.0)), (pointing, point(3.0, 2.0)))
+  expect body().closest_corner(fence) == closest and fence.closest_corner(body()) == closest
+}
+
+test "a post's bounds and its distance to a spot allow for its radius" {
+  post = Shape.circle(point(5.0, 4.0), 1.5)
+  expect post.bounds() == (point(3.5, 2.5), point(6.5, 5.5))
+  expect post.distance_to(point(8.0, 8.0)) == 3.5
+}
+
 fn random_shape(edit rng: random.Rng) -> Shape {
   Shape {
     center: point(rng.float(), rng.float()) * 20.0,

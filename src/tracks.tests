@@ -34,6 +34,15 @@ test "every hitch of a double has its own limit" {
   expect 2.9 < track.peak_hitch_angles()[stiff].to_degrees() <= 3.0
 }
 
+test "the angle at which a rig starts counts toward its peak" {
+  var turning = Track(semi(), at_origin(semi()))
+  for _ in 0..200 { _ = turning.advance(:forward, curvature_at(20.0), 1.0) }
+
+  var straightening = Track(semi(), turning.end())
+  hold(edit straightening, :forward, 0.0)
+  expect straightening.peak_hitch_angles() == [turning.end().hitch_angle(0)]
+}
+
 test "no corner moves farther than a stride" (seed: u64, gear: Gear) {
   var rng = random.new(seed)
   rig = random_rig(edit rng)
