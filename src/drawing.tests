@@ -1,5 +1,8 @@
-import ./plans { Obstacle, Slot }
-import ./samples { at_origin, leg, post, semi }
+import random
+import ./model
+import ./plans { Obstacle, Slot, Trip }
+import ./rigs { Axle }
+import ./samples { at_origin, between, driven_track, leg, post, semi }
 
 fn slot_at(x: F64) -> Slot {
   Slot { shape: Shape.rectangle(point(x, -3.0), point(0.0, -1.0), 6.0, 4.0) }
@@ -36,6 +39,61 @@ test "the swept ground stops where the maneuver failed" {
     A character is 1 m wide and 2 m tall.
 
     """
+}
+
+test "all the ground that a rig sweeps is drawn, and no other" (seed: u64) {
+  var rng = random.new(seed)
+  track = driven_track(edit rng)
+  width = between(edit rng, 0.3, 1.5)
+  var ground = Drawing { cell_width: width }
+  ground.add(Maneuver { route: "r", track, outcome: :passed([]) })
+
+  bodies = List.filled_by(track.steps.size + 1, steps => model.bodies(track, steps)).join([])
+  for _ in 0..20 {
+    near = bodies[rng.below(bodies.size)][rng.below(4)] + point(rng.normal(), rng.normal())
+    (column, row) = ground.cell_at(near)
+    center = point(F64(column) * width, F64(row) * 2.0 * width)
+    if ground.marks.has((column, row)) {
+      // A thin body marks each cell that its center line crosses.
+      expect bodies.any(body => model.distance([center; 4], body) <= 1.12 * width)
+    } else {
+      // The poses that are drawn are half a cell apart, so they may miss the very edge.
+      around = model.rectangle(center, 0.0, 0.35 * width, 0.35 * width, 0.7 * width)
+      expect not bodies.any(body => around.all(corner => model.is_inside(corner, body)))
+    }
+  }
+}
+
+test "a wide post is drawn to its edge, and a name only where it fits" {
+  tank = Obstacle { kind: :post, name: "tank", shape: Shape.circle(point(0.0, -6.0), 2.1) }
+  plan = Plan {
+    obstacles: [tank],
+    slots: Map.of_pairs([("four", slot_at(6.5)), ("fifth", slot_at(12.5))]),
+  }
+
+  expect Drawing { cell_width: 1.0 }.finish(plan, Map()).starts_with("""
+           |  O    ----  ----
+           |OOOOO  four  ----
+           |  O    ----  ----
+           +--|
+    """)
+}
+
+test "the scale takes in slots, routes and rigs, wherever the yard is" {
+  far = Route { name: "r", legs: [leg(:forward, [(700.0, 500.0)])] }
+  (near, still) = (Axle(point(600.0, 500.0), 0.0), Route { name: "r", legs: [] })
+  home = Shape.circle(point(600.0, 500.0), 0.0)
+  var plan = Plan { obstacles: [post("a", 500.0, 500.0)], rigs: [semi()] }
+  match each(0..5) {
+    0 => plan.slots["A"] = Slot { shape: Shape.circle(point(700.0, 500.0), 0.0) }
+    1 => plan.slots["A"] = Slot { shape: home, exits: [far] }
+    2 => plan.slots["A"] = Slot { shape: home, entries: [Trip { start: near, route: far }] }
+    3 => plan.through_routes.push(Trip { start: near, route: far })
+    else => plan.through_routes.push(Trip { start: Axle(point(693.0, 500.0), 0.0), route: still })
+  }
+
+  expect Drawing(plan, 80).cell_width == 2.5
+  expect Drawing(plan, 81).cell_width == 2.5  // It's rounded up to 5 cm, so that the yard fits.
 }
 
 test "the scale suits the longer side of the yard" {

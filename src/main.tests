@@ -44,13 +44,47 @@ test "the report lists clearances, failed maneuvers and usable slots" with scena
   })
 }
 
+test "the drawing shows each entry, exit and through route" with scenarios {
+  input = yard + "route by from 0,-6 heading east\nforward 20,-6"
+  with_tool(() => {
+    printed = run_command("--width 30", input: input).stdout
+    expect printed.starts_with("""
+      == Rig pup ==
+
+         9.5 |---------
+             |---A3----::::::::::::::::::::X
+             |---------
+             |---A2----  X.....::::::::
+             |+++++++++
+           0 |+++A1++++:::::::::::::::::::::::
+             |+++++++++
+             |
+             |  .....:::::::::::::::::::::::::::
+             +--------|---------|---------|-----
+                      0         9.5       19
+      A character is 0.95 m wide and 1.9 m tall.
+      : swept by a tractor    . swept only by trailers    X a maneuver failed here
+      # fence    O post    % parked trailer    + usable slot    - other slot
+
+      Slot  Maneuver    Steering  Hitch  Clearances (m)
+      -     route by        0.0°   0.0°  all over 2.00
+
+      """)
+  })
+}
+
 test "each failure is explained" with scenarios {
   route = "route r from 0,-20 heading east\n"
   entry = "slot B at 0,-20 heading west length 8 width 4\nentry e for B heading east from"
+  nimble = "rig nimble\ntractor wheelbase 6 width 2 front 1 rear 1 steering 80\n"
+  train = nimble + "trailer wheelbase 5 width 2 front 0 rear 0 hitch 0 fold 20\n".repeat(2)
   (lines, reason) = each(
     ("{route}forward 1,-10", "needs 63.4° of steering or more, and has 40.0°"),
     ("{route}forward radius 8 9,-20 9,-40", "trailer folds past 20.0°"),
     ("{route}reverse 9,-20", "the route doubles back, or is in the wrong gear"),
+    ("{route}forward 9,-20\npost p at 5,-18.9795 radius 0", "tractor hits post p"),
+    ("{route}forward 0.0001,-19.99\n{nimble}", "the rig can't keep to the route"),
+    ("{route}forward 9,-20\npost p at -9,-20 radius 0\n{train}", "trailer 2 hits post p"),
     ("margin 1", "trailer is too close to slot A2"),
     ("{entry} @0,0\nreverse park", "the rig starts in the slot"),
     ("{entry} @9,0\nreverse @0,0", "trailer doesn't end inside the slot"),
@@ -76,10 +110,13 @@ test "a plan that's wrong or missing is refused" with scenarios {
 }
 
 test "one rig and one slot can be checked alone, and the other slots stay full" with scenarios {
-  input = yard + "rig van\ntractor wheelbase 3 width 2 front 1 rear 1 steering 40"
+  input = yard
+    + "rig van\ntractor wheelbase 3 width 2 front 1 rear 1 steering 40\n"
+    + "route r from 0,-9 heading east\nforward 9,-9"
   with_tool(() => {
     printed = run_command("--rig van --slot A1", input: input).stdout
     expect printed.contains("0.98 slot A2") and printed.contains("van  untried  2 of 3  A2 A3")
+    expect not printed.contains("route r")
     expect not printed.contains("pup") and not printed.contains("FAILED")
     expect run_command("yard --rig van") == refusal(2, "there's no rig `van`")
     expect run_command("yard --slot A9") == refusal(2, "there's no slot `A9`")

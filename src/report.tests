@@ -13,6 +13,10 @@ test "the summary has a row for the usable slots, even if there are none" {
     == ["semi|usable|0 of 3|", "semi|trapped|1 of 3|C", "semi|untried|2 of 3|B A"]
 }
 
+test "a rig with nowhere to go is told so" {
+  expect write(Plan { rigs: [semi()] }, 20).contains("\nThere are no routes to try.\n")
+}
+
 // A rig backs from `start` until its last axle is at `stop`, and then drives out by `way_out`.
 data Bay { name: Text, polygon: Polygon, start: Axle, stop: Point, way_out: List<Point> }
 

@@ -34,6 +34,13 @@ echo 'post bollard at 24,0 radius 0' >> yard
 expect_exit 0 "$PROGRAM" < yard
 expect_text out 'truck  trapped  1 of 1  A'
 
+if [ -w /dev/full ]; then
+  expect_exit 3 sh -c '"$PROGRAM" yard > /dev/full'
+  expect_text err 'the output is incomplete'
+fi
+
+expect_exit 2 "$PROGRAM" yard --width 19
+
 echo 'gate 0,0' >> yard
 expect_exit 1 "$PROGRAM" yard
 expect_text err 'line 9'
