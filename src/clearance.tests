@@ -1,5 +1,5 @@
 import random
-import ./geometry { point }
+import ./geometry { point, toward }
 import ./samples { at_origin, between, driven_track, random_obstacle, random_rig, truck }
 import ./tracks { Gear, Track }
 
@@ -82,6 +82,24 @@ test "on a driven track, no gap changes by more than a stride in a step" (seed: 
     gaps = outlines.map(outline => gap_mm(outline, obstacle))
     for step in 1..gaps.size { expect (gaps[step] - gaps[step - 1]).abs() <= 40 }
   }
+}
+
+// This is what the proofs assume. The closest call is a body that heads straight for the obstacle,
+// as far as it may, from a gap of a whole number of millimeters.
+test "a gap shrinks by no more than a stride if no corner moves that far" (seed: u64) {
+  var rng = random.new(seed)
+  at = point(between(edit rng, -20_000.0, 20_000.0), between(edit rng, -20_000.0, 20_000.0))
+  axis = toward(between(edit rng, -3.2, 3.2))
+  (length, width) = (between(edit rng, 0.5, 150.0), between(edit rng, 0.5, 50.0))
+  body = Shape.rectangle(at, axis, length, width)
+  ahead = at + axis * (length + F64(rng.below(10.pow(rng.below(8)))) / 1000.0)
+  obstacle = random_obstacle(edit rng, ahead).shape
+
+  slid = Shape { ..body, center: body.center + axis * 0.0399989 }
+  turn = toward(between(edit rng, -0.039, 0.039) / length.hypot(width))
+  swung = Shape { ..body, axis: axis.rotate(turn), center: at + (body.center - at).rotate(turn) }
+  expect is_within_a_stride(body, slid) and is_within_a_stride(body, swung)
+  claim gap_follows_corners([body, slid, body, swung, body], obstacle)
 }
 
 // Returns a body's outline at every tenth of a step.
