@@ -83,17 +83,31 @@ No part of a rig moves more than 4 cm in a step. Half of that is taken off every
 
 ## What's proved, and what's tested
 
-Proved:
-- No step that a rig takes is past its steering lock or a hitch's limit. A maneuver fails if a step was refused, or if any clearance that was found is zero or under the margin.
-- The search along a body's steps either finds it too close to an obstacle, or reports a clearance at least 2 cm below the measured gap at every step, including those it skips. That assumes that a gap shrinks by at most 4 cm a step.
-- Each slot has one verdict. The rule for it says `usable` exactly when an entry passed and so did an exit that began where that entry ended.
-- Every entry and exit is given all the other slots as obstacles, and the plan's margin.
+### Proved
+The proofs begin with a plan that has been read, and end with the values that go into the report. Where they say "room", that's the measured gap at a step less 2 cm.
 
-Only tested:
-- How rigs move, against the known answers for a circle and a tractrix, and that no corner moves more than 4 cm in a step.
-- The gaps between shapes, against a search of all directions, and clearances, against steps ten times as fine.
-- That each body is checked against each obstacle, and that a rig really ends inside its slot and then leaves it.
-- That each slot gets the rule's verdict on its own maneuvers, and that through routes meet full slots too.
-- The steering rule, reading the plan, refusing slots that overlap, the drawing, and the report with its counts.
+- **Limits.** No step is past the steering lock or a hitch's limit, and each is rolled from where the last one ended. A maneuver passes only if the driver was run on as many legs as its route has, and finished each with no step refused.
+- **Clearance.** In a maneuver that passes, every body has room from every obstacle at every step, and at least the margin. That includes the steps that the search skips.
+- **What's listed.** Each obstacle that comes within 2 m of the margin is listed once, with no more room than the rig had.
+- **Slots.** An entry that passes starts with the whole rig clear of its slot, and ends with every trailer inside it, or the tractor if there's no trailer. An exit that passes ends with the whole rig clear.
+- **No false alarms.** A maneuver fails only if the driver gave up, a body really had too little room, or the rig didn't start or end where it had to.
+- **Usable slots.** Each slot gets one verdict, from its own entries and exits. It's `usable` exactly when an entry passed, and so did an exit from just where that entry ended. Both kept the plan's margin from every fence, post and parked trailer, and from every other slot.
+- **Through routes** pass only if they keep the plan's margin from all of those, with every slot full.
+- **The summary.** Each rig's rows are made from that rig's verdicts, and name each slot once, under its own verdict. `--rig` and `--slot` take nothing out of the yard, and don't change its margin.
 
-Indexes and integer arithmetic that aren't proved safe are checked at run time.
+### Where the proofs stop
+- **One fact of geometry is assumed** wherever room is promised: if no corner of a body moves 4 cm, its gap to an obstacle shrinks by no more than 4 cm. It's tested at that limit, and on driven tracks.
+- **They speak of the steps.** That 2 cm covers the movement between two steps is only tested, against steps ten times as fine, on driven tracks with each kind of obstacle.
+- **They use the program's own geometry** for a body's outline, the gap between two shapes, whether one is inside another, and how far a corner has moved. A slip there would leave them true, so tests check those against separate calculations.
+- They say nothing about a run that crashes or never ends.
+
+### Checked at run time
+- That no corner of any body moves 4 cm is checked on every step, and the program stops if one does. Tests with rigs of the most extreme sizes that a plan may give have never made it stop.
+- So are the indexes and integer arithmetic that aren't proved safe.
+
+### Only tested
+- How rigs move, against the known answers for a circle and a tractrix, and that no wheel slides and no hitch parts.
+- The steering rule, that it's given each leg's own waypoints, and where `park` stops.
+- Reading the plan, with the range of each number, and refusing slots that overlap.
+- The printed report: its tables, their rounding, the peak angles, and which failure comes first and where. On random plans, its verdicts and clearances are compared with those of a model that has its own geometry (src/model.tests).
+- The drawing.
