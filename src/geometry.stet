@@ -60,9 +60,9 @@ pub fn Shape.gap(self, other: Shape) -> F64 {
 
   // Two rectangles that are apart are closest at a corner of one of them.
   var nearest = F64.infinity()
-  for corner in other.corners() { nearest = min(nearest, @rectangle_distance_to(corner)) }
-  for corner in @corners() { nearest = min(nearest, other.rectangle_distance_to(corner)) }
-  max(nearest - @radius - other.radius, 0.0)
+  for corner in other.corners() { nearest = min(nearest, @squared_distance_to(corner)) }
+  for corner in @corners() { nearest = min(nearest, other.squared_distance_to(corner)) }
+  max(nearest.sqrt() - @radius - other.radius, 0.0)
 }
 
 // Returns the corner, of either shape, that's closest to the other one.
@@ -77,11 +77,13 @@ pub fn Shape.encloses(self, other: Shape) -> Bool {
   other.corners().all(corner => @rectangle_distance_to(corner) == 0.0)
 }
 
-fn Shape.rectangle_distance_to(self, spot: Point) -> F64 {
+fn Shape.rectangle_distance_to(self, spot: Point) -> F64 { @squared_distance_to(spot).sqrt() }
+
+fn Shape.squared_distance_to(self, spot: Point) -> F64 {
   offset = spot - @center
   past_end = max(@axis.dot(offset).abs() - @half_length, 0.0)
   past_side = max(@axis.cross(offset).abs() - @half_width, 0.0)
-  (past_end * past_end + past_side * past_side).sqrt()
+  past_end * past_end + past_side * past_side
 }
 
 // Says whether the other rectangle is wholly beyond one of this one's four sides.

@@ -1,5 +1,5 @@
 // A tractor with its trailers, and how they move at a walking pace, when no tire slips.
-import ./geometry { Point, Shape, toward }
+import ./geometry { Point, Shape, point, toward }
 
 // The outline of a tractor or a trailer. Its wheelbase ends at its rear axle, and begins at a
 // tractor's front axle or at a trailer's hitch. The overhangs are the parts beyond those two.
@@ -82,12 +82,12 @@ pub fn Rig.roll(self, pose: Pose, curvature: F64, distance: F64) -> Pose {
 // rolls along an arc. It holds whatever the hitch angles are, and so all through a step.
 pub fn Rig.max_speed_ratio(self, curvature: F64) -> F64 {
   turn = curvature.abs()
-  var fastest = (1.0 + turn * @tractor.width / 2.0).hypot(turn * @tractor.reach())
+  var fastest = point(1.0 + turn * @tractor.width / 2.0, turn * @tractor.reach()).length()
   var hitch_speed = 1.0
   for index, trailer in @trailers {
     offset = trailer.hitch_offset.abs()
     hitch_speed *= if index == 0 {
-      (turn * offset).hypot(1.0)
+      point(1.0, turn * offset).length()
     } else {
       max(offset / @body(index).wheelbase, 1.0)
     }
