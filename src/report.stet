@@ -61,6 +61,10 @@ fn summary_rows(rig: Rig, verdicts: Map<Text, Verdict>) -> List<List<Text>> {
     }
   }
 
+  // There are no other rows, and none is repeated.
+  claim result.size == Verdict.all.count(
+    verdict => verdict is :usable or slots_that_are(verdict, verdicts).size > 0
+  )
   claim every row in result {
     any verdict in Verdict.all {
       row == summary_row(rig, verdict, slots_that_are(verdict, verdicts), verdicts.size)
