@@ -1,6 +1,7 @@
 import random
 import ./geometry { point, toward }
-import ./samples { at_origin, between, double, random_rig, semi, truck }
+import ./rigs { Axle }
+import ./samples { at_origin, between, double, random_rig, semi, trailer, truck }
 import ./tracks { Overrun }
 
 fn driven(rig: Rig, gear: Gear, radius: F64, pairs: [(F64, F64)]) -> Track {
@@ -77,4 +78,12 @@ test "any rig on any route either fails or ends near the last waypoint" (seed: u
 
   follow(edit track, gear, waypoints, between(edit rng, 0.5, 40.0)) catch _ { return }
   expect (track.end().axles[leading_body(rig, gear)].at - end).length() <= 3.0
+}
+
+test "a double with its fifth wheel set forward backs straight, whichever way the aisle runs" {
+  rig = Rig { ..truck(), trailers: [trailer(8.0, 0.8), trailer(2.0, -0.8), trailer(6.2, 0.0)] }
+  start = Axle(point(0.0, 0.0), each(0.0, 90.0, 37.0).to_radians())
+  var track = Track(rig, rig.straight_pose(start))
+  follow(edit track, :reverse, [start.facing * -150.0], 12.0)
+  expect track.peak_steering() < 1e-6
 }
