@@ -1,7 +1,7 @@
 import random
 import ./geometry { point, toward }
 import ./rigs { Axle }
-import ./samples { at_origin, between, double, random_rig, semi, trailer, truck }
+import ./samples { at_origin, between, double, extreme, random_rig, semi, trailer, truck }
 import ./tracks { Overrun }
 
 fn driven(rig: Rig, gear: Gear, radius: F64, pairs: [(F64, F64)]) -> Track {
@@ -86,4 +86,34 @@ test "a double with its fifth wheel set forward backs straight, whichever way th
   var track = Track(rig, rig.straight_pose(start))
   follow(edit track, :reverse, [start.facing * -150.0], 12.0)
   expect track.peak_steering() < 1e-6
+}
+
+// Returns a rig of sizes that are seen on the road. It tows up to three trailers, each of which is
+// on a fifth wheel, a drawbar or a dolly.
+fn road_rig(edit rng: random.Rng) -> Rig {
+  var rig = truck()
+  rig.tractor.wheelbase = extreme(edit rng, 3.0, 7.0)
+  for _ in 0..rng.below(4) {
+    wheelbase = extreme(edit rng, 6.0, 13.0)
+    rig.trailers.append(match rng.below(3) {
+      0 => [trailer(wheelbase, extreme(edit rng, 0.0, 1.0))]
+      1 => [trailer(wheelbase, extreme(edit rng, -3.0, -0.5))]
+      else => [
+        trailer(extreme(edit rng, 1.8, 4.0), extreme(edit rng, -3.0, -0.5)),
+        trailer(wheelbase, extreme(edit rng, 0.0, 0.1)),
+      ]
+    })
+  }
+
+  rig
+}
+
+test "any road rig that starts just off a straight route settles onto it" (seed: u64, gear: Gear) {
+  var rng = random.new(seed)
+  rig = road_rig(edit rng)
+  heading = between(edit rng, -3.2, 3.2)
+  var track = Track(rig, rig.straight_pose(Axle(point(0.0, 0.0), heading + 1e-5)))
+  end = track.end().axles[leading_body(rig, gear)].at + toward(heading) * (gear.sign * 300.0)
+  follow(edit track, gear, [end], 12.0)
+  expect track.end().axles.all(axle => (axle.heading - heading).abs() < 0.5e-5)
 }

@@ -42,6 +42,11 @@ pub fn between(edit rng: random.Rng, low: F64, high: F64) -> F64 {
   low + rng.float() * (high - low)
 }
 
+// Returns a number in a range, and often one of its ends.
+pub fn extreme(edit rng: random.Rng, low: F64, high: F64) -> F64 {
+  [low, high, between(edit rng, low, high)][rng.below(3)]
+}
+
 // Returns a rig of any proportions, with up to three trailers.
 pub fn random_rig(edit rng: random.Rng) -> Rig {
   var rig = Rig { ..truck(), tractor: random_body(edit rng) }

@@ -1,7 +1,7 @@
 import random
 import ./geometry { point, toward }
 import ./rigs { Axle, Body, Trailer }
-import ./samples { at_origin, between, double, random_rig, semi }
+import ./samples { at_origin, between, double, extreme, random_rig, semi }
 
 fn curvature_at(degrees: F64) -> F64 { degrees.to_radians().tan() / 6.0 }
 
@@ -70,11 +70,6 @@ test "a move of a whole stride is noticed, even if one corner stays still" {
   axis = toward(meters / 10.0)
   swung = Shape { ..before, axis, center: pivot + (before.center - pivot).rotate(axis) }
   expect is_within_a_stride(before, swung) == is_allowed
-}
-
-// Returns a number in a range, and often one of its ends.
-fn extreme(edit rng: random.Rng, low: F64, high: F64) -> F64 {
-  [low, high, between(edit rng, low, high)][rng.below(3)]
 }
 
 fn extreme_body(edit rng: random.Rng) -> Body {
