@@ -22,7 +22,7 @@
 - A rig's bodies aren't tested against each other. The hitch limits stand for that.
 - A maneuver that passes lists each obstacle within 2 m of the margin. Obstacles of one kind that share a name are listed as one. Clearances are rounded down, and angles up.
 - A corner gets a smaller radius if the runs beside it are too short. One of 136° or more fails as doubling back, so a U-turn takes two corners.
-- A maneuver fails if the leading axle strays 3 m from its route, or the tractor rolls ten times a leg's length.
+- A maneuver fails if the leading axle strays 3 m from its route, or the tractor rolls ten times a leg's length. A rig can't back at all if a hitch is exactly as far ahead of its axle as a later trailer's wheelbase, since no steering can then hold both.
 - No two slots or rows, and no two rigs, may share a name. Slots may not overlap by 2 cm or more.
 - Numbers have ranges that keep the stepping accurate and finite. Coordinates and a yard's lengths go up to 10,000 m, and a vehicle's dimensions up to 50 m. Wheelbases, lengths, widths and corner radii are at least 0.5 m. A steering lock is from 1° to 80°, and a hitch limit from 1° to 120°.
 - A hitch is within the towing body's wheelbase of its axle, and a trailer's axle is behind that axle.

@@ -4,6 +4,7 @@
 import ./courses { Course }
 import ./geometry { Point }
 import ./rigs { Pose, Rig }
+import ./settling
 import ./tracks { Gear, Track }
 
 // The leading axle has lost its route when it's this many meters from the course.
@@ -14,6 +15,10 @@ const max_detour = 10.0
 
 // The last step of a leg is cut short, but no shorter than this many meters.
 const min_step = 0.001
+
+// The hitches settle this many times within the lookahead. Too few and the rig weaves, and too many
+// asks for needless steering. It was found by trial.
+const settling_ratio = 2.75
 
 pub type Lost = doubles_back | strays
 
@@ -26,6 +31,11 @@ pub fn follow(edit track: Track, gear: Gear, waypoints: [Point], corner_radius: 
   course = Course.through(points, corner_radius) else fail Lost.doubles_back
 
   lookahead = lookahead_for(track.rig, gear)
+  rates: List<F64> = match gear {
+    :forward => []
+    :reverse => settling.rates(track.rig.trailers, lookahead / settling_ratio) else fail Lost.strays
+  }
+
   var progress = 0.0, rolled = 0.0
   while progress < course.length {
     axle = track.end().axles[leader]
@@ -35,7 +45,7 @@ pub fn follow(edit track: Track, gear: Gear, waypoints: [Point], corner_radius: 
     arc = 2.0 * axle.facing.cross(aim) / aim.length_squared()
     curvature = match gear {
       :forward => arc
-      :reverse => backing_curvature(track.rig, track.end(), arc, lookahead)
+      :reverse => backing_curvature(track.rig, track.end(), arc, rates)
     }
 
     rolled += track.advance(gear, curvature, max(course.length - progress, min_step))
@@ -58,32 +68,32 @@ pub fn leading_body(rig: Rig, gear: Gear) -> Int {
 fn lookahead_for(rig: Rig, gear: Gear) -> F64 {
   match gear {
     :forward => rig.tractor.wheelbase
-    :reverse => max(rig.tractor.wheelbase, rig.trailers.sum(towed => towed.body.wheelbase) * 0.55)
+    :reverse => {
+      length = rig.trailers.sum(towed => towed.body.wheelbase)
+
+      // A hitch that's ahead of its axle first swings its trailer the wrong way, which delays the
+      // steering. The rig weaves unless it looks several such delays ahead.
+      delay = rig.trailers.sum(towed => max(towed.hitch_offset, 0.0))
+      delays = if rig.trailers.size == 1 { 5.0 } else { 9.0 }
+      max(rig.tractor.wheelbase, max(length * 0.55, delay * delays))
+    }
   }
 }
 
 // Returns the tractor's curvature that backs the last trailer toward an arc. From the back, each
 // trailer asks the body ahead for the curvature that brings their hitch to the angle it needs.
-fn backing_curvature(rig: Rig, pose: Pose, arc: F64, lookahead: F64) -> F64 {
-  var curvature = arc, settling_distance = lookahead
+fn backing_curvature(rig: Rig, pose: Pose, arc: F64, rates: [F64]) -> F64 {
+  var curvature = arc
   for index, trailer in reverse rig.trailers {
     (wheelbase, offset) = (trailer.body.wheelbase, trailer.hitch_offset)
     bend = curvature * wheelbase
     wanted = bend.atan() - (curvature * offset / bend.hypot(1.0)).atan()
 
     angle = pose.hitch_angle(index)
-    settling_distance /= settling_ratio(rig, index)
     holding = angle.sin() / wheelbase
-    correcting = (angle - wanted) / settling_distance
+    correcting = (angle - wanted) * rates[index]
     curvature = (holding + correcting) / (1.0 - offset * angle.cos() / wheelbase)
   }
 
   curvature
-}
-
-// Returns how many times faster a hitch settles than whatever is behind it. Too little and they
-// swing against each other, and too much asks for needless steering. These were found by trial. A
-// dolly folds so quickly that the tractor's hitch has to be much the fastest of a double's three.
-fn settling_ratio(rig: Rig, hitch: Int) -> F64 {
-  if hitch == rig.trailers.size - 1 { 2.75 } else if hitch == 0 { 6.0 } else { 2.0 }
 }

@@ -117,3 +117,9 @@ test "any road rig that starts just off a straight route settles onto it" (seed:
   follow(edit track, gear, [end], 12.0)
   expect track.end().axles.all(axle => (axle.heading - heading).abs() < 0.5e-5)
 }
+
+test "a rig whose hitches can't be steered apart can only go forward" {
+  rig = Rig { ..truck(), trailers: [trailer(9.0, 2.0), trailer(2.0, -1.0)] }
+  expect driven(rig, :forward, 12.0, [(40.0, 0.0)]) succeeds
+  expect driven(rig, :reverse, 12.0, [(-40.0, 0.0)]) fails Lost.strays
+}
