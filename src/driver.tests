@@ -58,6 +58,12 @@ test "a rig that can't get onto its route has lost it" {
   expect driven(rig, :forward, 12.0, [(0.1, 40.0)]) fails Lost.strays
 }
 
+test "a leg may begin by repeating the waypoint at which the last one ended" {
+  var track = driven(semi(), :forward, 12.0, [(30.0, 0.0), (30.0, 12.0)])
+  follow(edit track, :forward, [point(30.0, 12.0), point(30.0, 80.0)], 12.0)
+  expect (track.end().axles[0].at - point(30.0, 80.0)).length() < 0.01
+}
+
 // To get this far to the side, the tractor rolls about the square root of six times as far.
 test "a rig may roll up to ten times the length of a leg" {
   rig = Rig { ..truck(), steering_limit: 1.5 }
