@@ -64,6 +64,26 @@ test "a leg may begin by repeating the waypoint at which the last one ended" {
   expect (track.end().axles[0].at - point(30.0, 80.0)).length() < 0.01
 }
 
+test "a route is driven to its end, whichever way its small jogs point" (seed: u64, gear: Gear) {
+  var rng = random.new(seed), waypoints = List<Point>()
+  rig = [truck(), semi()][rng.below(2)]
+  var track = Track(rig, at_origin(rig)), end = track.end().axles[leading_body(rig, gear)].at
+  for _ in 0..3 {
+    var heading = 0.0
+    for _ in 0..=rng.below(3) {
+      heading = (heading + between(edit rng, -2.3, 2.3)).clamp(-2.3, 2.3)  // More doubles back.
+      end += toward(heading) * (gear.sign * between(edit rng, 0.02, 0.1))
+      waypoints.push(end)
+    }
+
+    end.x += gear.sign * 30.0
+    waypoints.push(end)
+  }
+
+  follow(edit track, gear, waypoints, extreme(edit rng, 0.5, 40.0))
+  expect (track.end().axles[leading_body(rig, gear)].at - end).length() < 0.1
+}
+
 // To get this far to the side, the tractor rolls about the square root of six times as far.
 test "a rig may roll up to ten times the length of a leg" {
   rig = Rig { ..truck(), steering_limit: 1.5 }
