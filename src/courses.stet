@@ -46,7 +46,7 @@ pub fn Course.through(waypoints: [Point], radius: F64) -> Course? {
 pub fn Course.station(self, distance: F64) -> Station {
   require distance >= 0.0, @length > 0.0
 
-  piece = @pieces[@pieces.partition_point(other => other.start <= distance) - 1]
+  piece = @pieces[@pieces_begun(distance) - 1]
   Station { at, facing } = piece.from
   along = distance - piece.start
   if piece.curvature == 0.0 { return Station { at: at + facing * along, facing } }
@@ -57,6 +57,34 @@ pub fn Course.station(self, distance: F64) -> Station {
     at: at + chord * (2.0 * half_turn.y / piece.curvature),
     facing: chord.rotate(half_turn),
   }
+}
+
+// Returns how far along the course a moving spot is, given that it was just at `from`. It looks as
+// far as `reach` ahead, since a rig drives past a small jog without ever going along it.
+pub fn Course.progress_of(self, spot: Point, from: F64, reach: F64) -> F64 {
+  var nearest = @level_with(spot, from)
+  for piece in @pieces[@pieces_begun(from)..] {
+    if piece.start > from + reach { break }
+    other = @level_with(spot, piece.start)
+    if @distance_to(spot, other) < @distance_to(spot, nearest) { nearest = other }
+  }
+
+  nearest
+}
+
+// Returns the distance to a spot from the place that's this far along.
+pub fn Course.distance_to(self, spot: Point, along: F64) -> F64 {
+  (spot - @station(along).at).length()
+}
+
+// Moves on from a place by as much as the spot is ahead of it, but not past the end.
+fn Course.level_with(self, spot: Point, from: F64) -> F64 {
+  Station { at, facing } = @station(from)
+  min(from + max(facing.dot(spot - at), 0.0), @length)
+}
+
+fn Course.pieces_begun(self, distance: F64) -> Int {
+  @pieces.partition_point(piece => piece.start <= distance)
 }
 
 fn Course.add(edit self, from: Station, curvature: F64, length: F64) {

@@ -50,10 +50,10 @@ pub fn follow(edit track: Track, gear: Gear, waypoints: [Point], corner_radius: 
 
     rolled += track.advance(gear, curvature, max(course.length - progress, min_step))
 
-    level = course.station(progress)
-    offset = track.end().axles[leader].at - level.at
-    progress += max(level.facing.dot(offset), 0.0)
-    if offset.length() > max_stray or rolled > max_detour * course.length { fail Lost.strays }
+    spot = track.end().axles[leader].at
+    progress = course.progress_of(spot, progress, lookahead)
+    stray = course.distance_to(spot, progress)
+    if stray > max_stray or rolled > max_detour * course.length { fail Lost.strays }
   }
 }
 

@@ -84,6 +84,13 @@ test "a route is driven to its end, whichever way its small jogs point" (seed: u
   expect (track.end().axles[leading_body(rig, gear)].at - end).length() < 0.1
 }
 
+test "a rig that cuts off a hook at the end of its route hasn't arrived" {
+  var rig = Rig { ..truck(), steering_limit: 1.33 }
+  rig.tractor.wheelbase = 8.84
+  hook = [(4.45, 0.0), (12.14, 6.0), (12.32, 5.79), (10.84, 4.75)]
+  expect driven(rig, :forward, 38.5, hook) fails Overrun.steering(_)
+}
+
 // To get this far to the side, the tractor rolls about the square root of six times as far.
 test "a rig may roll up to ten times the length of a leg" {
   rig = Rig { ..truck(), steering_limit: 1.5 }
