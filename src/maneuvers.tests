@@ -82,6 +82,17 @@ test "a rig that starts on an obstacle fails before it moves" {
   expect outcome_of([straight_on()], [post("a", -14.49, 0.0)]) is :failed(Failure { step: 0, .. })
 }
 
+test "a wide post is hit at its edge, and a fence under the rig where it crosses" {
+  tank = Obstacle { kind: :post, name: "tank", shape: Shape.circle(point(30.0, 0.0), 10.0) }
+  expect outcome_of([straight_on()], [tank]) is :failed(hit) and hit.at.x.is_near(20.0, 1e-9)
+
+  shape = Shape.segment(point(-6.0, -50.0), point(-6.0, 50.0))
+  expect outcome_of([straight_on()], [Obstacle { kind: :fence, name: "f", shape }])
+      is :failed(under)
+    and under.at.x.is_near(-6.0, 1e-9)
+    and under.at.y.abs() < 1.31
+}
+
 test "parking centers the trailers, or a rigid truck, in a slot with 2 cm to spare" {
   (rig, length) = each((truck(), 8.0), (semi(), 16.0), (double(), 25.25))
   gear = each(Gear.all)
