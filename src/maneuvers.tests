@@ -1,6 +1,9 @@
+import random
 import ./geometry { point, toward }
 import ./plans { Kind, Leg }
-import ./samples { at_origin, double, leg, park, post, semi, truck }
+import ./samples {
+  at_origin, double, driven_track, extreme, leg, park, post, random_obstacle, semi, truck,
+}
 
 fn outcome_of(
   legs: [Leg],
@@ -91,6 +94,20 @@ test "a wide post is hit at its edge, and a fence under the rig where it crosses
       is :failed(under)
     and under.at.x.is_near(-6.0, 1e-9)
     and under.at.y.abs() < 1.31
+}
+
+test "each place that's given is on the obstacle, where it's nearest to the body" (seed: u64) {
+  var rng = random.new(seed)
+  track = driven_track(edit rng)
+  spot = track.start.axles[0].at + point(rng.normal(), rng.normal()) * 5.0
+  var obstacle = random_obstacle(edit rng, spot)
+  if obstacle.kind is :post { obstacle.shape.radius = extreme(edit rng, 0.0, 5.0) }
+
+  for found in measure(track, [obstacle], rng.below(2) * 1000) {
+    body = track.rig.outline(track.pose(found.step), found.body)
+    expect obstacle.shape.distance_to(found.at) < 1e-6
+    expect body.distance_to(found.at).is_near(body.gap(obstacle.shape), 1e-6)
+  }
 }
 
 test "parking centers the trailers, or a rigid truck, in a slot with 2 cm to spare" {
