@@ -17,7 +17,7 @@
 
 ## Other rules
 - Through routes are also tried with every slot full.
-- A maneuver reports only its first failure, and its swept ground is drawn up to there. The place given is the point of contact, or else the tractor's rear axle.
+- A maneuver reports only its first failure, and its swept ground is drawn up to there. If something is too close, the place given is the point of it that's nearest to the rig. Otherwise it's the tractor's rear axle.
 - A body that comes within 2 cm of an obstacle counts as hitting it, since it could have between steps.
 - A rig's bodies aren't tested against each other. The hitch limits stand for that.
 - A maneuver that passes lists each obstacle within 2 m of the margin. Obstacles of one kind that share a name are listed as one. Clearances are rounded down, and angles up.

@@ -41,7 +41,7 @@ A character is 1.5 m wide and 3 m tall.
 
 Slot  Maneuver        Steering  Hitch  Clearances (m)
 A8    entry back-in      35.7°  49.6°  0.48 slot A7, 0.84 post lamp, 1.36 fence south
-A8    exit east-gate                   FAILED at 61.0,26.0: trailer is too close to post lamp
+A8    exit east-gate                   FAILED at 60.9,26.0: trailer is too close to post lamp
 
 == Slots ==
 

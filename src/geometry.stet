@@ -65,16 +65,41 @@ pub fn Shape.gap(self, other: Shape) -> F64 {
   max(nearest.sqrt() - @radius - other.radius, 0.0)
 }
 
-// Returns the corner, of either shape, that's closest to the other one.
-pub fn Shape.closest_corner(self, other: Shape) -> Point {
-  ours = @corners().min_by(corner => other.distance_to(corner)) else panic("there are four")
-  theirs = other.corners().min_by(corner => @distance_to(corner)) else panic("there are four")
-  if other.rectangle_distance_to(ours) < @rectangle_distance_to(theirs) { ours } else { theirs }
+// Returns the point of this shape that's nearest to a rectangle, which is in both if they overlap.
+pub fn Shape.nearest_point_to(self, other: Shape) -> Point {
+  candidates = @crossings(other) + @corners() + other.corners()
+  ours = candidates.map(spot => @clamp(spot)).min_by(spot => other.squared_distance_to(spot))
+    else panic("there are corners")
+  outward = other.clamp(ours) - ours
+  ours + if outward.length() > @radius { outward * (@radius / outward.length()) } else { outward }
 }
 
 // Says whether another rectangle is wholly inside this one.
 pub fn Shape.encloses(self, other: Shape) -> Bool {
   other.corners().all(corner => @rectangle_distance_to(corner) == 0.0)
+}
+
+// Returns the point of the rectangle that's nearest to a spot.
+fn Shape.clamp(self, spot: Point) -> Point {
+  along = @axis.dot(spot - @center).clamp(-@half_length, @half_length)
+  across = @axis.cross(spot - @center).clamp(-@half_width, @half_width)
+  @center + @axis * along + @axis.perpendicular() * across
+}
+
+// Returns where this rectangle's sides cross the lines along the other's.
+fn Shape.crossings(self, other: Shape) -> List<Point> {
+  (ours, theirs) = (@corners(), other.corners())
+  var found = List<Point>()
+  for index, from in ours {
+    side = ours[(index + 1) % 4] - from
+    for other_index, corner in theirs {
+      line = theirs[(other_index + 1) % 4] - corner
+      part = (corner - from).cross(line) / side.cross(line)  // It isn't finite if they're parallel.
+      if 0.0 <= part <= 1.0 { found.push(from + side * part) }
+    }
+  }
+
+  found
 }
 
 fn Shape.rectangle_distance_to(self, spot: Point) -> F64 { @squared_distance_to(spot).sqrt() }

@@ -35,11 +35,15 @@ test "one corner outside is enough, past any side" {
   expect not square.encloses(Shape { ..diamond, center: outward * 4.001 })
 }
 
-test "the place of a contact is the closest corner, whichever shape it belongs to" {
+test "two shapes are nearest at a corner, whichever of them it belongs to" {
   slanted = Shape.segment(point(9.0, 4.0), point(13.0, 0.0))
   pointing = Shape.segment(point(3.0, 2.0), point(3.0, 8.0))
-  (fence, closest) = each((slanted, point(10.0, 1.0)), (pointing, point(3.0, 2.0)))
-  expect body().closest_corner(fence) == closest and fence.closest_corner(body()) == closest
+  (fence, on_body, on_fence) = each(
+    (slanted, point(10.0, 1.0), point(11.0, 2.0)),
+    (pointing, point(3.0, 1.0), point(3.0, 2.0)),
+  )
+  expect (body().nearest_point_to(fence) - on_body).length() < 1e-12
+  expect (fence.nearest_point_to(body()) - on_fence).length() < 1e-12
 }
 
 test "a post's bounds and its distance to a spot allow for its radius" {

@@ -137,7 +137,7 @@ test "in the example, the lamp traps the long rig but not the short one" {
   var plan = parser.parse(border_yard)
   plan.keep_routes_for("A8")
   printed = report.write(plan, 100)
-  expect printed.contains("FAILED at 61.0,26.0: trailer is too close to post lamp\n")
+  expect printed.contains("FAILED at 60.9,26.0: trailer is too close to post lamp\n")
   expect printed.contains("sleeper-53  trapped   1 of 14  A8\n")
   expect printed.contains("daycab-40   usable    1 of 14  A8\n")
 }

@@ -254,7 +254,7 @@ fn measure(track: Track, obstacles: [Obstacle], margin: Millimeters) -> List<Cle
         body,
         millimeters: found.clearance,
         step: found.step,
-        at: outlines[found.step].closest_corner(obstacle.shape),
+        at: obstacle.shape.nearest_point_to(outlines[found.step]),
       })
     }
   }
