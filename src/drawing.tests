@@ -104,3 +104,8 @@ test "the scale suits the longer side of the yard" {
 test "an empty yard has no picture" {
   expect Drawing(Plan {}, 80).finish(Plan {}, Map()) == "There's nothing to draw.\n"
 }
+
+test "a post that falls between the middles of characters is still drawn" {
+  tank = Obstacle { kind: :post, name: "tank", shape: Shape.circle(point(10.5, 5.0), 1.05) }
+  expect Drawing { cell_width: 1.0 }.finish(Plan { obstacles: [tank] }, Map()).contains("|O\n")
+}
