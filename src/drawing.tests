@@ -109,3 +109,21 @@ test "a post that falls between the middles of characters is still drawn" {
   tank = Obstacle { kind: :post, name: "tank", shape: Shape.circle(point(10.5, 5.0), 1.05) }
   expect Drawing { cell_width: 1.0 }.finish(Plan { obstacles: [tank] }, Map()).contains("|O\n")
 }
+
+test "every shape is drawn where it is, whatever its size and angle" (seed: u64) {
+  var rng = random.new(seed)
+  ground = Drawing { cell_width: between(edit rng, 0.05, 5.0) }
+  for _ in 0..500 {
+    at = point(between(edit rng, -99.0, 99.0), between(edit rng, -99.0, 99.0))
+    size = between(edit rng, 0.0, 3.0) * ground.cell_width
+    axis = geometry.toward(between(edit rng, 0.0, 6.3))
+    for shape in [Shape.circle(at, size / 2.0), Shape.rectangle(at, axis, size, size)] {
+      cells = ground.cells_of(shape)
+      expect not cells.is_empty()
+      for (column, row) in cells {
+        center = point(F64(column), F64(row) * 2.0) * ground.cell_width
+        expect shape.distance_to(center) <= 1.12 * ground.cell_width
+      }
+    }
+  }
+}
