@@ -82,8 +82,8 @@ fn Drawing.label(edit self, shape: Shape, name: Str) {
   }
 }
 
-// Returns the cells whose centers a shape covers. A thin shape could slip between those, so it also
-// gets the cells along its center line. Some may be repeated.
+// Returns the cells whose centers a shape covers. A thin or small shape could slip between those,
+// so it also gets the cells along its center line. Some may be repeated.
 fn Drawing.cells_of(self, shape: Shape) -> List<Cell> {
   var cells = List<Cell>()
   (low, high) = shape.bounds()
@@ -95,7 +95,8 @@ fn Drawing.cells_of(self, shape: Shape) -> List<Cell> {
     }
   }
 
-  if 2.0 * (min(shape.half_width, shape.half_length) + shape.radius) < @cell_height() {
+  thickness = 2.0 * (min(shape.half_width, shape.half_length) + shape.radius)
+  if thickness < @cell_height() or cells.is_empty() {
     parts = whole((shape.half_length * 2.0 / @cell_width).ceil()) + 1
     for part in -parts..=parts {
       cells.push(@cell_at(shape.center + shape.axis * (shape.half_length * F64(part) / F64(parts))))
