@@ -127,3 +127,8 @@ test "every shape is drawn where it is, whatever its size and angle" (seed: u64)
     }
   }
 }
+
+test "a slot's name isn't cut short by its neighbor's" {
+  plan = Plan { slots: Map.of_pairs([("A10", slot_at(0.0)), ("A11", slot_at(4.0))]) }
+  expect Drawing { cell_width: 2.0 }.finish(plan, Map()).contains("|A10--\n")
+}
