@@ -132,3 +132,17 @@ test "a slot's name isn't cut short by its neighbor's" {
   plan = Plan { slots: Map.of_pairs([("A10", slot_at(0.0)), ("A11", slot_at(4.0))]) }
   expect Drawing { cell_width: 2.0 }.finish(plan, Map()).contains("|A10--\n")
 }
+
+test "each name in a row of slots is drawn whole, or not at all" (seed: u64) {
+  var rng = random.new(seed), plan = Plan {}
+  axis = geometry.toward(F64(rng.below(24) * 15).to_radians())
+  for index, letter in ["J", "K", "L", "M", "N"] {
+    mouth = axis.perpendicular() * (4.0 * F64(index))
+    plan.slots[letter.repeat(1 + rng.below(5))] = Slot {
+      shape: Shape.rectangle(mouth, axis, 17.0, 4.0),
+    }
+  }
+
+  picture = Drawing { cell_width: F64(1 + rng.below(8)) / 2.0 }.finish(plan, Map())
+  for name, _ in plan.slots { expect picture.contains(name) == picture.contains(name[..1]) }
+}
