@@ -45,7 +45,8 @@ pub fn Drawing.finish(take self, plan: Plan, verdicts: Map<Text, Verdict>) -> Te
     @fill(slot.shape, if verdicts.get(name) is some(:usable) { '+' } else { '-' })
   }
 
-  for name, slot in plan.slots { @label(slot.shape, name) }
+  var lettered = Set<Cell>()
+  for name, slot in plan.slots { @label(slot.shape, name, edit lettered) }
   for obstacle in plan.obstacles { @fill(obstacle.shape, mark_for(obstacle.kind)) }
   for spot in @failures { @marks[@cell_at(spot)] = 'X' }
   if @marks.is_empty() { "There's nothing to draw.\n" } else { @text() }
@@ -69,15 +70,17 @@ fn Drawing.fill(edit self, shape: Shape, mark: Char) {
   for cell in @cells_of(shape) { @marks[cell] = mark }
 }
 
-// Writes a name across the middle of a shape, if it fits there.
-fn Drawing.label(edit self, shape: Shape, name: Str) {
+// Writes a name across the middle of a shape, if it fits there beside the other names.
+fn Drawing.label(edit self, shape: Shape, name: Str, edit lettered: Set<Cell>) {
   letters = name.char_list()
   (middle, row) = @cell_at(shape.center)
   first = middle - letters.size / 2
   cells = @cells_of(shape)
   for start in [first, first + 1] {
-    if not cells.has((start, row)) or not cells.has((start + letters.size - 1, row)) { continue }
-    for index, letter in letters { @marks[(start + index, row)] = letter }
+    span = List.filled_by(letters.size, index => (start + index, row))
+    if span.any(cell => lettered.has(cell) or not cells.has(cell)) { continue }
+    for index, letter in letters { @marks[span[index]] = letter }
+    lettered.extend(span)
     return
   }
 }
