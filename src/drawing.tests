@@ -146,3 +146,9 @@ test "each name in a row of slots is drawn whole, or not at all" (seed: u64) {
   picture = Drawing { cell_width: F64(1 + rng.below(8)) / 2.0 }.finish(plan, Map())
   for name, _ in plan.slots { expect picture.contains(name) == picture.contains(name[..1]) }
 }
+
+test "a long number on the axis doesn't put a kink in a fence" {
+  shape = Shape.segment(point(0.0, -1004.5), point(0.0, -1005.2))
+  plan = Plan { obstacles: [Obstacle { kind: :fence, name: "f", shape }] }
+  expect Drawing { cell_width: 0.35 }.finish(plan, Map()).starts_with("-1004.5 |#\n        |#\n")
+}
