@@ -152,3 +152,15 @@ test "a long number on the axis doesn't put a kink in a fence" {
   plan = Plan { obstacles: [Obstacle { kind: :fence, name: "f", shape }] }
   expect Drawing { cell_width: 0.35 }.finish(plan, Map()).starts_with("-1004.5 |#\n        |#\n")
 }
+
+test "the rows line up with the axis, wherever the yard is" (seed: u64) {
+  var rng = random.new(seed)
+  y = between(edit rng, -10_000.0, 9_000.0)
+  shape = Shape.segment(point(0.0, y), point(0.0, y + between(edit rng, 1.0, 1_000.0)))
+  plan = Plan { obstacles: [Obstacle { kind: :fence, name: "f", shape }] }
+  picture = Drawing(plan, 40).finish(plan, Map())
+  lines = picture.lines()
+  [ticks, numbers, _] = lines.last_items(3) else panic("a picture ends with its axis and scale")
+  expect numbers.find('0') == ticks.find('|')
+  for row in lines[..lines.size - 3] { expect row.find('#') == ticks.find('|') }
+}
