@@ -122,19 +122,25 @@ fn Drawing.text(self) -> Text {
     (south, north) = (min(south, row), max(north, row))
   }
 
-  var text = ""
+  var text = "", label_width = 6
+  for row in south..=north { label_width = max(label_width, @y_label(row).size) }
   for row in reverse south..north + 1 {
-    y = if row % 5 == 0 { "{(F64(row) * @cell_height()).round_to(1)}" } else { "" }
-    var line = "{y.pad_start(6)} |"
+    var line = "{@y_label(row).pad_start(label_width)} |"
     for column in west..=east { line.push_char(@marks.get((column, row)) else ' ') }
     text.add("{line.trim_end()}\n")
   }
 
-  text + @x_axis(west, east) + "A character is {@cell_width} m wide and {@cell_height()} m tall.\n"
+  text
+    + @x_axis(west, east, label_width)
+    + "A character is {@cell_width} m wide and {@cell_height()} m tall.\n"
 }
 
-fn Drawing.x_axis(self, west: Int, east: Int) -> Text {
-  var ticks = "       +", numbers = ""
+fn Drawing.y_label(self, row: Int) -> Text {
+  if row % 5 == 0 { "{(F64(row) * @cell_height()).round_to(1)}" } else { "" }
+}
+
+fn Drawing.x_axis(self, west: Int, east: Int, indent: Int) -> Text {
+  var ticks = " ".repeat(indent) + " +", numbers = ""
   for column in west..=east {
     if column % 10 == 0 {
       numbers = "{numbers.pad_end(ticks.size)}{(F64(column) * @cell_width).round_to(1)}"
