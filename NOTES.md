@@ -20,7 +20,7 @@
 - A maneuver reports only its first failure, and its swept ground is drawn up to there. If something is too close, the place given is the point of it that's nearest to the rig. Otherwise it's the tractor's rear axle.
 - A body that comes within 2 cm of an obstacle counts as hitting it, since it could have between steps.
 - A rig's bodies aren't tested against each other. The hitch limits stand for that.
-- A maneuver that passes lists each obstacle within 2 m of the margin. Obstacles of one kind that share a name are listed as one. Clearances are rounded down, and angles up.
+- A maneuver that passes lists each obstacle within 2 m of the margin. Obstacles of one kind that share a name are listed as one. Clearances and a rig's limits are rounded down, and other angles up.
 - A corner gets a smaller radius if the runs beside it are too short. One of 136° or more fails as doubling back, so a U-turn takes two corners.
 - A maneuver fails if the leading axle strays 3 m from its route, or the tractor rolls ten times a leg's length. A rig can't back at all if a hitch is exactly as far ahead of its axle as a later trailer's wheelbase, since no steering can then hold both.
 - No two slots or rows, and no two rigs, may share a name. Slots may not overlap by 2 cm or more.

@@ -48,9 +48,9 @@ fn describe_room(clearances: [Clearance]) -> Text {
 fn describe(fault: Fault, rig: Rig) -> Text {
   match fault {
     :overrun(:steering(needed)) =>
-      "needs {degrees(needed)} of steering or more, and has {degrees(rig.steering_limit)}"
+      "needs {degrees(needed)} of steering or more, and has {limit(rig.steering_limit)}"
     :overrun(:hitch(trailer)) =>
-      "{body_name(rig, trailer + 1)} folds past {degrees(rig.trailers[trailer].hitch_limit)}"
+      "{body_name(rig, trailer + 1)} folds past {limit(rig.trailers[trailer].hitch_limit)}"
     :lost(:doubles_back) => "the route doubles back, or is in the wrong gear"
     :lost(:strays) => "the rig can't keep to the route"
     :too_close(found) if found.millimeters <= 0 =>
@@ -76,6 +76,11 @@ fn meters(millimeters: Int) -> Text {
 // Rounds up, so that an angle just past a limit doesn't read as the limit.
 fn degrees(radians: F64) -> Text {
   "{tenths((radians.to_degrees() * 10.0).round_to(9).ceil() / 10.0)}°"
+}
+
+// Rounds down, so that a rig is never said to have more than it has.
+fn limit(radians: F64) -> Text {
+  "{tenths((radians.to_degrees() * 10.0).round_to(9).floor() / 10.0)}°"
 }
 
 // Adding zero turns -0.0 into 0.0.
