@@ -43,6 +43,15 @@ pub fn attempt(
 ) -> Maneuver {
   claim identical(result.track.rig, rig) and identical(result.track.start, start)
 
+  // The driver is given the legs in order, just as the plan has them.
+  claim before driver.follow(_, gear, points, radius) {
+    route.legs.get(driver.follow.calls.size) is some(next)
+      and gear == next.gear
+      and identical(radius, next.corner_radius)
+      and points.size == next.waypoints.size + (if next.parks_in is none { 0 } else { 1 })
+      and every index, waypoint in next.waypoints { identical(points[index], waypoint) }
+  }
+
   // A maneuver passes only if the whole route was driven, and nothing was found to be too close.
   claim if result.outcome is :passed(_) {
     driver.follow never failed

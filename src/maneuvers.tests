@@ -53,6 +53,13 @@ test "a trailer hits a post that its tractor went around" {
   expect outcome_of([turn], [post("inside", 24.0, 7.0)]).contact() == ("post inside", 1)
 }
 
+test "each leg's corners are rounded to its own radius" {
+  turn = leg(:forward, [(70.0, 0.0), (70.0, 40.0)])
+  expect outcome_of([straight_on(), turn], []) is :passed(_)
+  expect outcome_of([straight_on(), Leg { ..turn, corner_radius: 3.0 }], []).fault()
+    is some(:overrun(:steering(_)))
+}
+
 // Returns an obstacle whose nearest point is at x = 12, this far north of the x axis.
 fn obstacle_north(kind: Kind, y: F64) -> Obstacle {
   (spot, north) = (point(12.0, y), point(0.0, 1.0))

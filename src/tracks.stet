@@ -70,6 +70,14 @@ pub fn Track.outlines(self, body: Int) -> List<Shape> {
 // Takes one step of at most `max_distance` meters, and returns how far the tractor rolled.
 // Steering is never held back at the lock: a step that needs more is refused.
 pub fn Track.advance(edit self, gear: Gear, curvature: F64, max_distance: F64) -> F64 {
+  // No step is lost, and one that's refused leaves the rig where it was.
+  claim @steps.size == (old @steps).size + (if succeeds { 1 } else { 0 })
+  claim every index, step in old @steps { identical(@steps[index], step) }
+
+  // Steering is blamed exactly when the arc needs more than the lock.
+  claim (fails Overrun.steering(_))
+    == not (curvature * @rig.tractor.wheelbase).atan().abs() <= @rig.steering_limit
+
   steering = @rig.steering_for(curvature).abs()
   if not steering <= @rig.steering_limit { fail Overrun.steering(steering) }
 
