@@ -58,6 +58,19 @@ pub fn check_through_route(plan: Plan, rig: Rig, trip: Trip) -> Maneuver {
   claim identical(result.track.rig, rig)
     and identical(result.track.start, rig.straight_pose(trip.start))
 
+  // It's this route that is tried, and against nothing more than that.
+  claim identical(
+    result,
+    attempt(
+      rig,
+      rig.straight_pose(trip.start),
+      trip.route,
+      :pass_through,
+      obstacles_with_full_slots(plan, none),
+      plan.margin,
+    ),
+  )
+
   obstacles = obstacles_with_full_slots(plan, none)
   attempt(rig, rig.straight_pose(trip.start), trip.route, :pass_through, obstacles, plan.margin)
 }
@@ -117,6 +130,15 @@ fn obstacles_with_full_slots(plan: Plan, empty_slot: Str?) -> List<Obstacle> {
 
   claim every name, slot in plan.slots {
     empty_slot == name or any listed in result { identical(listed.shape, slot.shape) }
+  }
+
+  // Nothing is put in the rig's way that isn't there, least of all the slot that it's using.
+  claim every listed in result {
+    (any obstacle in plan.obstacles { identical(listed, obstacle) })
+      or (listed.kind is :full_slot
+        and empty_slot != listed.name
+        and plan.slots.get(listed.name) is some(slot)
+        and identical(listed.shape, slot.shape))
   }
 
   var obstacles = copy plan.obstacles
