@@ -49,6 +49,22 @@ fn narrowed(take plan: Plan, options: Options) -> Plan {
       }
   }
 
+  // The rigs that are checked are just those that were asked for, as the plan gave them.
+  claim if succeeds {
+    every kept in result.rigs {
+      (options.rig is none or options.rig == kept.name)
+        and any rig in old plan.rigs { identical(kept, rig) }
+    }
+  }
+
+  claim if succeeds {
+    every rig in old plan.rigs {
+      if options.rig is none or options.rig == rig.name {
+        any kept in result.rigs { identical(kept, rig) }
+      }
+    }
+  }
+
   if options.rig is some(name) {
     plan.rigs.retain(rig => rig.name == name)
     if plan.rigs.is_empty() {

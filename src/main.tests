@@ -73,6 +73,28 @@ test "the drawing shows each entry, exit and through route" with scenarios {
   })
 }
 
+test "every route and entry is listed, and every exit after an entry that passed" with scenarios {
+  input = yard + """
+    route east from 0,-9 heading east
+      forward 9,-9
+    route west from 9,-9 heading west
+      forward 0,-9
+    entry short for A1 from @12,0 heading east
+      reverse @2,0
+    entry far for A1 from @14,0 heading east
+      reverse park
+    exit near for A1
+      forward @9,0
+    """
+  with_tool(() => {
+    rows = run_command("", input: input).stdout
+      .lines()
+      .filter(row => row.words().first() is some("-" | "A1"))
+    expect rows.filter_map(row => row.words().get(2)).join(" ")
+      == "east west back ahead near short far ahead near"
+  })
+}
+
 test "each failure is explained" with scenarios {
   route = "route r from 0,-20 heading east\n"
   entry = "slot B at 0,-20 heading west length 8 width 4\nentry e for B heading east from"
@@ -119,6 +141,7 @@ test "one rig and one slot can be checked alone, and the other slots stay full" 
     expect not printed.contains("route r")
     expect not printed.contains("pup") and not printed.contains("FAILED")
     expect run_command("yard --rig van") == refusal(2, "there's no rig `van`")
+    expect run_command("yard --rig pu") == refusal(2, "there's no rig `pu`")
     expect run_command("yard --slot A9") == refusal(2, "there's no slot `A9`")
   })
 }

@@ -34,6 +34,14 @@ spec fn are_verdicts_for(plan: Plan, rig: Rig, verdicts: Map<Text, Verdict>) -> 
 fn check_rig(plan: Plan, rig: Rig, columns: Int) -> (Text, Map<Text, Verdict>) {
   claim are_verdicts_for(plan, rig, result.1)
 
+  // Each through route is tried in turn, by this rig.
+  claim survey.check_through_route.calls.size == plan.through_routes.size
+  claim before survey.check_through_route(_, driven, tried) {
+    identical(driven, rig)
+      and plan.through_routes.get(survey.check_through_route.calls.size) is some(next)
+      and identical(tried, next)
+  }
+
   var maneuvers = Listing(), ground = Drawing(plan, columns)
   for trip in plan.through_routes {
     maneuver = survey.check_through_route(plan, rig, trip)
