@@ -53,7 +53,7 @@ sleeper-53  untried  13 of 14  A1 A2 A3 A4 A5 A6 A7 B1 B2 B3 B4 B5 B6
 
 A slot is `usable` if an entry passes, and then an exit passes from where the rig stopped, both with every other slot full. It's `trapped` if the rig gets in but not out, `unreachable` if every entry fails, and `untried` if it has no entry or `--slot` left it out.
 
-With no file, the plan is read from standard input. The exit code is 0 when there's a report, whatever it says, 1 for a mistake in the plan, 2 for a wrong option or an unreadable file, and 3 if output was lost.
+With no file, the plan is read from standard input. The exit code is 0 when there's a report, whatever it says, 1 for a mistake in the plan, 2 for a wrong option or an unreadable file, and 3 if output was lost. A closed pipe gives 141.
 
 ## Writing a plan
 
@@ -86,19 +86,20 @@ No part of a rig moves more than 4 cm in a step. Half of that is taken off every
 ### Proved
 The proofs begin with a plan that has been read, and end with the values that go into the report. Where they say "room", that's the measured gap at a step less 2 cm.
 
-- **Limits.** No step is past the steering lock or a hitch's limit, and each is rolled from where the last one ended. A maneuver passes only if the driver was run on as many legs as its route has, and finished each with no step refused.
+- **Limits.** No step is past the steering lock or a hitch's limit, and each is rolled from where the last one ended. A maneuver passes only if the driver was given each of its legs in order, with that leg's gear, radius and waypoints, and finished each with no step refused.
 - **Clearance.** In a maneuver that passes, every body has room from every obstacle at every step, and at least the margin. That includes the steps that the search skips.
 - **What's listed.** Each obstacle that comes within 2 m of the margin is listed once, with no more room than the rig had.
 - **Slots.** An entry that passes starts with the whole rig clear of its slot, and ends with every trailer inside it, or the tractor if there's no trailer. An exit that passes ends with the whole rig clear.
-- **No false alarms.** A maneuver fails only if the driver gave up, a body really had too little room, or the rig didn't start or end where it had to.
+- **Why a maneuver fails.** It's only because the driver gave up, the rig didn't start or end where it had to, or a body really had too little room from an obstacle in the plan or a full slot. A step is refused for steering exactly when its arc needs more than the lock.
 - **Usable slots.** Each slot gets one verdict, from its own entries and exits. It's `usable` exactly when an entry passed, and so did an exit from just where that entry ended. Both kept the plan's margin from every fence, post and parked trailer, and from every other slot.
-- **Through routes** pass only if they keep the plan's margin from all of those, with every slot full.
-- **The summary.** Each rig's rows are made from that rig's verdicts, and name each slot once, under its own verdict. `--rig` and `--slot` take nothing out of the yard, and don't change its margin.
+- **Through routes** are each tried by each rig that's checked, unless `--slot` is given. They pass only if they keep the plan's margin from all of those, with every slot full.
+- **The summary.** Each rig's rows are made from that rig's verdicts, and name each slot once, under its own verdict. `--rig` and `--slot` take nothing out of the yard, and don't change its margin. The rigs that are checked are just those that were asked for.
 
 ### Where the proofs stop
 - **One fact of geometry is assumed** wherever room is promised: if no corner of a body moves 4 cm, its gap to an obstacle shrinks by no more than 4 cm. It's tested at that limit, and on driven tracks.
 - **They speak of the steps.** That 2 cm covers the movement between two steps is only tested, against steps ten times as fine, on driven tracks with each kind of obstacle.
 - **They use the program's own geometry** for a body's outline, the gap between two shapes, whether one is inside another, and how far a corner has moved. A slip there would leave them true, so tests check those against separate calculations.
+- **They let the driver give up.** One that failed every route would leave them true, so that it finishes the routes that it should is only tested.
 - They say nothing about a run that crashes or never ends.
 
 ### Checked at run time
@@ -107,7 +108,7 @@ The proofs begin with a plan that has been read, and end with the values that go
 
 ### Only tested
 - How rigs move, against the known answers for a circle and a tractrix, and that no wheel slides and no hitch parts.
-- The steering rule, that it's given each leg's own waypoints, and where `park` stops.
+- The steering rule, and where `park` stops. Random road rigs of up to three trailers settle onto a straight route in either gear, and a truck and a semi get past small jogs.
 - Reading the plan, with the range of each number, and refusing slots that overlap.
 - The printed report: its tables, their rounding, the peak angles, and which failure comes first and where. On random plans, its verdicts and clearances are compared with those of a model that has its own geometry (src/model.tests).
 - The drawing.
