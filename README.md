@@ -53,6 +53,8 @@ sleeper-53  untried  13 of 14  A1 A2 A3 A4 A5 A6 A7 B1 B2 B3 B4 B5 B6
 
 A slot is `usable` if an entry passes, and then an exit passes from where the rig stopped, both with every other slot full. It's `trapped` if the rig gets in but not out, `unreachable` if every entry fails, and `untried` if it has no entry or `--slot` left it out.
 
+**`usable` says nothing of a gate unless the routes are drawn from and to it.** An entry need only start, and an exit end, clear of its slot, so even a slot in a closed pen can be `usable`.
+
 With no file, the plan is read from standard input. The exit code is 0 when there's a report, whatever it says, 1 for a mistake in the plan, 2 for a wrong option or an unreadable file, and 3 if output was lost. A closed pipe gives 141.
 
 ## Writing a plan
@@ -78,6 +80,8 @@ Start from [examples/border.yard](examples/border.yard). Each line is a statemen
 In an entry or an exit, `@DX,DY` is a point that far east and north of the slot's mouth, so one route serves a whole row. A leg's last waypoint may be `park`, which is wherever centers this rig's trailers in the slot, coming in by the mouth. Every rig tries every route, so give a slot several if your rigs need different lines.
 
 Forward waypoints are for the tractor's rear axle, and reverse ones for the last trailer's axle. A leg begins wherever that axle is. The rule is pure pursuit: it steers that axle toward a point on the route a few meters ahead. It doesn't search for a better line, so a failure means that this route fails, and another may not. A reverse turn needs a few meters of straight before it, to set the hitch angle.
+
+A step that needs more than full lock fails. So a leg that sets off at an angle can fail even on open ground, as one 27° from the tractor's heading does with a 42° lock. A first waypoint straight ahead helps.
 
 No part of a rig moves more than 4 cm in a step. Half of that is taken off every clearance, to cover the movement between steps, so a clearance may read up to about 3 cm low.
 
