@@ -2,6 +2,7 @@
 import ./clearance { Millimeters, approach, gap_follows_corners, is_too_close, room }
 import ./driver { Lost }
 import ./geometry { Point, Shape }
+import ./pairs { keeps_apart }
 import ./plans { Obstacle, Route }
 import ./rigs { Axle, Pose, Rig }
 import ./tracks { Gear, Overrun, Track }
@@ -69,6 +70,9 @@ pub fn attempt(
   claim if result.outcome is :passed(_) {
     every obstacle in obstacles { keeps_clear(result.track, obstacle.shape, margin) }
   }
+
+  // If it passes, the rig didn't hit itself at any step.
+  claim if result.outcome is :passed(_) { keeps_apart(result.track) }
 
   // If it passes, it lists each obstacle nearby, once, with no more room than there was.
   claim if result.outcome is :passed(listed) {

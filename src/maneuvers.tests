@@ -1,8 +1,10 @@
 import random
 import ./geometry { point, toward }
+import ./model
 import ./plans { Kind, Leg }
 import ./samples {
-  at_origin, double, driven_track, extreme, leg, park, post, random_obstacle, semi, truck,
+  at_origin, between, double, driven_track, extreme, leg, park, post, random_obstacle, semi,
+  trailer, truck,
 }
 
 fn outcome_of(
@@ -163,4 +165,40 @@ test "an entry starts outside its slot, and an exit ends outside it" {
   expect outcome_of([leg(:forward, [(16.4, 0.0)])], [], :leave(slot)).fault()
     is some(:still_in_slot)
   expect outcome_of([leg(:forward, [(16.6, 0.0)])], [], :leave(slot)) is :passed(_)
+}
+
+// Returns a truck with one to three dollies and trailers. Each trailer is close behind the body
+// that tows its dolly, and some overlap it.
+fn close_coupled_rig(edit rng: random.Rng) -> Rig {
+  var rig = truck()
+  for _ in 0..=rng.below(3) {
+    tail = rig.body(rig.trailers.size).rear_overhang
+    room = [-0.2, 0.04, 0.05, between(edit rng, 0.0, 1.0)][rng.below(4)]
+    rig.trailers.push(trailer(1.0 + room, -tail))
+    rig.trailers.push(trailer(between(edit rng, 4.0, 9.0), 0.0))
+  }
+
+  rig
+}
+
+// Returns how such a rig takes a corner on open ground, anywhere in the largest yard.
+fn close_coupled_turn(edit rng: random.Rng, gear: Gear) -> Maneuver {
+  rig = close_coupled_rig(edit rng)
+  at = point(between(edit rng, -10_000.0, 10_000.0), between(edit rng, -10_000.0, 10_000.0))
+  start = rig.straight_pose(Axle(at, between(edit rng, -6.0, 6.0)))
+  axle = start.axles[driver.leading_body(rig, gear)]
+  corner = axle.at + axle.facing * (gear.sign * 12.0)
+  end = corner + toward(axle.heading + between(edit rng, -1.5, 1.5)) * (gear.sign * 12.0)
+  route = Route { name: "r", legs: [Leg { gear, corner_radius: 12.0, waypoints: [corner, end] }] }
+  attempt(rig, start, route, :pass_through, [], rng.below(2) * 1000)
+}
+
+test "a rig fails just where a plain model says that it hits itself" (seed: u64, gear: Gear) {
+  var rng = random.new(seed)
+  maneuver = close_coupled_turn(edit rng, gear)
+  if model.self_hit(maneuver.track) is some((step, _, _)) {
+    expect maneuver.outcome is :failed(failure)
+      and failure.step == step
+      and failure.at == maneuver.track.pose(step).axles[0].at
+  }
 }

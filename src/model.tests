@@ -1,7 +1,7 @@
 // A slow, plain way to judge a maneuver, for the tests to compare the program with. It takes only
 // the positions of the axles from the program, and shares none of its geometry.
 import ./geometry { Point, point }
-import ./rigs { Axle, Body }
+import ./rigs { Axle, Body, Rig }
 import ./tracks { Track }
 
 // The corners of a rectangle, in order around it. Those of a fence or a post coincide.
@@ -90,4 +90,36 @@ pub fn clearances(track: Track, things: [Thing]) -> Map<Text, Int> {
   }
 
   least
+}
+
+// Returns the room between two bodies of a rig that stands straight. It's below 0 if they overlap.
+fn room_when_straight(rig: Rig, front: Int, back: Int) -> F64 {
+  var axle = 0.0
+  var tails: List<F64> = [-rig.tractor.rear_overhang]
+  var noses: List<F64> = [rig.tractor.wheelbase + rig.tractor.front_overhang]
+  for trailer in rig.trailers {
+    hitch = axle + trailer.hitch_offset
+    axle = hitch - trailer.body.wheelbase
+    noses.push(hitch + trailer.body.front_overhang)
+    tails.push(axle - trailer.body.rear_overhang)
+  }
+
+  max(tails[front] - noses[back], tails[back] - noses[front])
+}
+
+// Returns the step at which a rig first hits itself, and the two bodies, if it ever does.
+pub fn self_hit(track: Track) -> (Int, Int, Int)? {
+  var hits = List<(Int, Int, Int)>()
+  for steps in 0..=track.steps.size {
+    polygons = bodies(track, steps)
+    for front, ahead in polygons {
+      for back, behind in polygons {
+        is_tested =
+          back - front > 1 and room_when_straight(track.rig, front, back).round_to(9) > 0.04
+        if is_tested and distance(ahead, behind) <= 0.04 { hits.push((steps, front, back)) }
+      }
+    }
+  }
+
+  hits.min()
 }

@@ -114,6 +114,8 @@ fn Yard.drive(self, start: Pose, gear: Gear, waypoints: [Point]) -> Track? {
 
 // Returns the clearances that should be listed, or none if something is too close.
 fn Yard.room(self, bay: Bay, track: Track) -> List<Text>? {
+  if model.self_hit(track) is not none { return none }
+
   full = @bays
     .filter(other => other.name != bay.name)
     .map(other => Thing { label: "slot {other.name}", polygon: other.polygon })

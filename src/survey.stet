@@ -1,6 +1,7 @@
 // Decides which slots a rig can use.
 import ./clearance { Millimeters }
 import ./maneuvers { Maneuver, attempt, keeps_clear, meets_goal }
+import ./pairs { keeps_apart }
 import ./plans { Obstacle, Plan, Slot, Trip }
 import ./rigs { Rig }
 import ./tracks { Track }
@@ -76,8 +77,10 @@ pub fn check_through_route(plan: Plan, rig: Rig, trip: Trip) -> Maneuver {
 }
 
 // The rig keeps the plan's margin from each of its obstacles, and from each slot but the empty one.
+// Nor does it hit itself.
 spec fn is_safe(track: Track, plan: Plan, empty_slot: Str?) -> Bool {
-  (every obstacle in plan.obstacles { keeps_clear(track, obstacle.shape, plan.margin) })
+  keeps_apart(track)
+    and (every obstacle in plan.obstacles { keeps_clear(track, obstacle.shape, plan.margin) })
     and every name, slot in plan.slots {
       empty_slot == name or keeps_clear(track, slot.shape, plan.margin)
     }
@@ -175,13 +178,15 @@ fn visit(rig: Rig, slot: Slot, trip: Trip, obstacles: [Obstacle], margin: Millim
     )
   }
 
-  // An exit that passes completes a round trip that kept clear of every obstacle.
+  // An exit that passes completes a round trip that kept clear of every obstacle, and of itself.
   claim every exit in result.exits {
     if exit.outcome is :passed(_) {
       meets_goal(result.entry.track, :enter(slot.shape))
         and meets_goal(exit.track, :leave(slot.shape))
         and identical(result.entry.track.rig, rig)
         and identical(exit.track.rig, rig)
+        and keeps_apart(result.entry.track)
+        and keeps_apart(exit.track)
         and every obstacle in obstacles {
           keeps_clear(result.entry.track, obstacle.shape, margin)
             and keeps_clear(exit.track, obstacle.shape, margin)
