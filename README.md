@@ -85,6 +85,10 @@ A step that needs more than full lock fails. So a leg that sets off at an angle 
 
 No part of a rig moves more than 4 cm in a step. Half of that is taken off every clearance, to cover the movement between steps, so a clearance may read up to about 3 cm low.
 
+A rig can also hit itself, as in `trailer 1 hits trailer 3`. Both bodies move between steps, so they hit at the first step at which they're 4 cm apart or less. The margin doesn't apply between them, and they're never listed as clearances. That check has two limits:
+- Bodies that are hitched directly together aren't tested against each other. They're left to their `fold`.
+- A plan doesn't give heights. So a pair that's within 4 cm, or overlaps, when the rig stands straight is taken to be built to pass one over the other, and is never tested. The rig's other pairs still are.
+
 ## What's proved, and what's tested
 
 ### Proved
@@ -92,17 +96,18 @@ The proofs begin with a plan that has been read, and end with the values that go
 
 - **Limits.** No step is past the steering lock or a hitch's limit, and each is rolled from where the last one ended. A maneuver passes only if the driver was given each of its legs in order, with that leg's gear, radius and waypoints, and finished each with no step refused.
 - **Clearance.** In a maneuver that passes, every body has room from every obstacle at every step, and at least the margin. That includes the steps that the search skips.
+- **A rig's own bodies.** In a maneuver that passes, no two that are tested against each other are within 4 cm at any step. If a rig is said to hit itself, the two that are named are such a pair, and were that close. It's the first step at which any were, they're the pair nearest the front, and the place is the tractor's rear axle. No later failure is reported instead.
 - **What's listed.** Each obstacle that comes within 2 m of the margin is listed once, with no more room than the rig had.
 - **Slots.** An entry that passes starts with the whole rig clear of its slot, and ends with every trailer inside it, or the tractor if there's no trailer. An exit that passes ends with the whole rig clear.
-- **Why a maneuver fails.** It's only because the driver gave up, the rig didn't start or end where it had to, or a body really had too little room from an obstacle in the plan or a full slot. A step is refused for steering exactly when its arc needs more than the lock.
-- **Usable slots.** Each slot gets one verdict, from its own entries and exits. It's `usable` exactly when an entry passed, and so did an exit from just where that entry ended. Both kept the plan's margin from every fence, post and parked trailer, and from every other slot.
+- **Why a maneuver fails.** It's only because the driver gave up, the rig didn't start or end where it had to, it really hit itself, or a body really had too little room from an obstacle in the plan or a full slot. A step is refused for steering exactly when its arc needs more than the lock.
+- **Usable slots.** Each slot gets one verdict, from its own entries and exits. It's `usable` exactly when an entry passed, and so did an exit from just where that entry ended. Both kept the plan's margin from every fence, post and parked trailer, and from every other slot, and in neither did the rig hit itself.
 - **Through routes** are each tried by each rig that's checked, unless `--slot` is given. They pass only if they keep the plan's margin from all of those, with every slot full.
 - **The summary.** Each rig's rows are made from that rig's verdicts, and name each slot once, under its own verdict. `--rig` and `--slot` take nothing out of the yard, and don't change its margin. The rigs that are checked are just those that were asked for.
 
 ### Where the proofs stop
-- **One fact of geometry is assumed** wherever room is promised: if no corner of a body moves 4 cm, its gap to an obstacle shrinks by no more than 4 cm. It's tested at that limit, and on driven tracks.
-- **They speak of the steps.** That 2 cm covers the movement between two steps is only tested, against steps ten times as fine, on driven tracks with each kind of obstacle.
-- **They use the program's own geometry** for a body's outline, the gap between two shapes, whether one is inside another, and how far a corner has moved. A slip there would leave them true, so tests check those against separate calculations.
+- **One fact of geometry is assumed** wherever room from an obstacle is promised: if no corner of a body moves 4 cm, its gap to an obstacle shrinks by no more than 4 cm. It's tested at that limit, and on driven tracks.
+- **They speak of the steps.** That 2 cm covers the movement between two steps is only tested, against steps ten times as fine, on driven tracks with each kind of obstacle. So is the 4 cm between a rig's own bodies.
+- **They use the program's own geometry** for a body's outline, the gap between two shapes, whether one is inside another or within 4 cm of it, and how far a corner has moved. A slip there would leave them true, so tests check those against separate calculations.
 - **They let the driver give up.** One that failed every route would leave them true, so that it finishes the routes that it should is only tested.
 - They say nothing about a run that crashes or never ends.
 
@@ -114,5 +119,5 @@ The proofs begin with a plan that has been read, and end with the values that go
 - How rigs move, against the known answers for a circle and a tractrix, and that no wheel slides and no hitch parts.
 - The steering rule, and where `park` stops. Random road rigs of up to three trailers settle onto a straight route in either gear, and a truck and a semi get past small jogs.
 - Reading the plan, with the range of each number, and refusing slots that overlap.
-- The printed report: its tables, their rounding, the peak angles, and which failure comes first and where. On random plans, its verdicts and clearances are compared with those of a model that has its own geometry (src/model.tests).
+- The printed report: its tables, their rounding, the peak angles, and, beyond what's said above, which failure comes first and where. On random plans, its verdicts and clearances are compared with those of a model that has its own geometry (src/model.tests), and so are the hits of random rigs on themselves.
 - The drawing.

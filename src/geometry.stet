@@ -65,6 +65,14 @@ pub fn Shape.gap(self, other: Shape) -> F64 {
   max(nearest.sqrt() - @radius - other.radius, 0.0)
 }
 
+// Says whether the gap is at most `distance`. It's quicker than `gap` for shapes that are far
+// apart.
+pub fn Shape.is_within(self, other: Shape, distance: F64) -> Bool {
+  reach = distance + @radius + other.radius
+  around = Shape { ..self, half_length: @half_length + reach, half_width: @half_width + reach }
+  not around.has_side_facing(other) and @gap(other) <= distance
+}
+
 // Returns the point of this shape that's nearest to a rectangle, which is in both if they overlap.
 pub fn Shape.nearest_point_to(self, other: Shape) -> Point {
   candidates = @crossings(other) + @corners() + other.corners()

@@ -82,3 +82,11 @@ test "gaps agree with a search of all directions" (seed: u64) {
   second = random_shape(edit rng)
   expect -1e-9 <= first.gap(second) - widest_shadow_gap(first, second) <= 0.02
 }
+
+test "two shapes are within a distance just if their gap is" (seed: u64) {
+  var rng = random.new(seed)
+  first = random_shape(edit rng)
+  second = random_shape(edit rng)
+  gap = first.gap(second)
+  expect first.is_within(second, gap + 1e-9) and not first.is_within(second, gap - 1e-9)
+}

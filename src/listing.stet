@@ -56,6 +56,7 @@ fn describe(fault: Fault, rig: Rig) -> Text {
     :too_close(found) if found.millimeters <= 0 =>
       "{body_name(rig, found.body)} hits {found.obstacle}"
     :too_close(found) => "{body_name(rig, found.body)} is too close to {found.obstacle}"
+    :hits_itself(hit) => "{body_name(rig, hit.front)} hits {body_name(rig, hit.back)}"
     :starts_in_slot => "the rig starts in the slot"
     :not_parked(body) => "{body_name(rig, body)} doesn't end inside the slot"
     :still_in_slot => "the rig doesn't get clear of the slot"

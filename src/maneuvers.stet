@@ -2,7 +2,7 @@
 import ./clearance { Millimeters, approach, gap_follows_corners, is_too_close, room }
 import ./driver { Lost }
 import ./geometry { Point, Shape }
-import ./pairs { keeps_apart }
+import ./pairs { Hit, is_first_hit, keeps_apart, keeps_apart_before }
 import ./plans { Obstacle, Route }
 import ./rigs { Axle, Pose, Rig }
 import ./tracks { Gear, Overrun, Track }
@@ -19,6 +19,7 @@ pub type Fault =
   | overrun(Overrun)
   | lost(Lost)
   | too_close(Clearance)
+  | hits_itself(Hit)
   | starts_in_slot
   | not_parked(body: Int)
   | still_in_slot
@@ -91,20 +92,27 @@ pub fn attempt(
   // An entry that passes goes from clear of its slot to inside it, and an exit ends clear of it.
   claim if result.outcome is :passed(_) { meets_goal(result.track, goal) }
 
-  // A maneuver fails only if the driver gave up, something was too close, or it missed its goal.
+  // A maneuver fails only if the driver gave up, an obstacle was too close, the rig really hit
+  // itself just where it says, or it missed its goal.
   claim if result.outcome is :failed(failure) {
     match failure.fault {
       :overrun(_) | :lost(_) => driver.follow failed _
       :too_close(_) => true
+      :hits_itself(hit) => is_first_hit(hit, result.track)
+        and failure.step == hit.step
+        and identical(failure.at, result.track.pose(hit.step).axles[0].at)
       :starts_in_slot | :not_parked(_) | :still_in_slot => not meets_goal(result.track, goal)
     }
   }
+
+  // Whatever it fails for, the rig hadn't already hit itself.
+  claim if result.outcome is :failed(failure) { keeps_apart_before(result.track, failure.step) }
 
   var track = Track(rig, start)
   halt = drive(edit track, route)
   clearances = measure(track, obstacles, margin)
   failure = bad_start(track, goal)
-    else first_contact(clearances, margin)
+    else sooner(first_contact(clearances, margin), self_contact(track))
     else halt
     else bad_end(track, goal)
   outcome: Outcome = if failure is some(first) {
@@ -286,6 +294,19 @@ fn first_contact(clearances: [Clearance], margin: Millimeters) -> Failure? {
   contacts = clearances.filter(found => is_too_close(found.millimeters, margin))
   first = try contacts.min_by(contact => contact.step)
   Failure { fault: :too_close(first), step: first.step, at: first.at }
+}
+
+fn self_contact(track: Track) -> Failure? {
+  hit = try pairs.first_hit(track)
+  Failure { fault: :hits_itself(hit), step: hit.step, at: track.pose(hit.step).axles[0].at }
+}
+
+// The first wins a tie.
+fn sooner(first: Failure?, second: Failure?) -> Failure? {
+  match (first, second) {
+    (some(a), some(b)) if b.step < a.step => second
+    else => first else second
+  }
 }
 
 fn tightest(clearances: [Clearance]) -> List<Clearance> {

@@ -196,9 +196,27 @@ fn close_coupled_turn(edit rng: random.Rng, gear: Gear) -> Maneuver {
 test "a rig fails just where a plain model says that it hits itself" (seed: u64, gear: Gear) {
   var rng = random.new(seed)
   maneuver = close_coupled_turn(edit rng, gear)
-  if model.self_hit(maneuver.track) is some((step, _, _)) {
+  if model.self_hit(maneuver.track) is some((step, front, back)) {
     expect maneuver.outcome is :failed(failure)
+      and failure.fault == :hits_itself(Hit { step, front, back })
       and failure.step == step
       and failure.at == maneuver.track.pose(step).axles[0].at
+  } else {
+    expect maneuver.outcome.fault() is not some(:hits_itself(_))
   }
+}
+
+test "an obstacle comes first if a rig hits it and itself at the same step" {
+  (rig, start) = (double(), at_origin(double()))
+  route = Route { name: "r", legs: [leg(:forward, [(30.0, 0.0), (30.0, 22.0), (0.0, 22.0)])] }
+  alone = attempt(rig, start, route, :pass_through, [], 0)
+  some(:hits_itself(hit)) = alone.outcome.fault() else panic("the turn is too tight")
+
+  delay = each(-1..=1)
+  axle = alone.track.pose(hit.step + delay).axles[0]
+  spot = axle.at + axle.facing * 7.015  // The bumper is 7 m ahead of the axle.
+  expect attempt(rig, start, route, :pass_through, [post("p", spot.x, spot.y)], 0).outcome
+      is :failed(failure)
+    and failure.step == hit.step + min(delay, 0)
+    and (failure.fault is :too_close(_)) == (delay <= 0)
 }

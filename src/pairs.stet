@@ -1,7 +1,98 @@
 // Whether a rig runs into itself. Bodies that are hitched together are left to their hitch's limit.
-import ./geometry { point }
+import ./geometry { Shape, point }
 import ./rigs { Axle, Pose, Rig }
-import ./tracks { Track }
+import ./tracks { Track, stride_mm }
+
+// Every moment is within half a step of a pose, and both bodies move, so they may come a whole
+// stride closer than they're seen. The nanometer keeps a float's error from deciding about a pair
+// that's built just that far apart.
+const hitting_gap = F64(stride_mm) / 1000.0 + 1e-9
+
+// Two bodies of one rig, and the step at which they hit each other.
+pub data Hit { step: Int, front: Int, back: Int }
+
+pub fn first_hit(track: Track) -> Hit? {
+  claim match result {
+    some(hit) => is_first_hit(hit, track)
+    none => keeps_apart(track)
+  }
+
+  rig = track.rig
+  if rig.trailers.size < 2 { return none }
+
+  // A plan gives no heights, so a pair that's too close even here is taken to pass one over the
+  // other. The track's own start won't do, since an exit may begin bent.
+  straight = rig.outlines(rig.straight_pose(Axle(point(0.0, 0.0), 0.0)))
+  for step in 0..track.steps.size + 1 {
+    invariant keeps_apart_before(track, step)
+
+    outlines = rig.outlines(track.pose(step))
+    prove identical(hitting_gap, 0.04 + 1e-9)
+    prove every a in 0..=rig.trailers.size {
+      every b in 0..=rig.trailers.size {
+        are_close(outlines, a, b) == are_within_4_cm(rig, track.pose(step), a, b)
+      }
+    }
+
+    prove every a in 0..=rig.trailers.size {
+      every b in a + 2..=rig.trailers.size {
+        (are_close(outlines, a, b) and not are_close(straight, a, b))
+          == hits(rig, track.pose(step), a, b)
+      }
+    }
+
+    (front, back) = first_pair(outlines, straight) else continue
+    return Hit { step, front, back }
+  }
+
+  none
+}
+
+// Returns the pair nearest the front that's too close, and isn't when the rig stands straight.
+fn first_pair(outlines: [Shape], straight: [Shape]) -> (Int, Int)? {
+  claim if result is some((front, back)) {
+    0 <= front
+      and front + 1 < back < outlines.size
+      and are_close(outlines, front, back)
+      and not are_close(straight, front, back)
+  }
+
+  claim every front in 0..outlines.size {
+    every back in front + 2..outlines.size {
+      if are_close(outlines, front, back) and not are_close(straight, front, back) {
+        result is some((a, b)) and (a < front or (a == front and b <= back))
+      }
+    }
+  }
+
+  for front in 0..outlines.size {
+    for back in front + 2..outlines.size {
+      if are_close(outlines, front, back) and not are_close(straight, front, back) {
+        return (front, back)
+      }
+    }
+  }
+
+  none
+}
+
+fn are_close(outlines: [Shape], front: Int, back: Int) -> Bool {
+  outlines[front].is_within(outlines[back], hitting_gap)
+}
+
+// Those bodies hit at that step. None did earlier, nor did a pair nearer the front at that step.
+pub spec fn is_first_hit(hit: Hit, track: Track) -> Bool {
+  0 <= hit.step <= track.steps.size
+    and hits(track.rig, track.pose(hit.step), hit.front, hit.back)
+    and keeps_apart_before(track, hit.step)
+    and every front in 0..=hit.front {
+      every back in 0..=track.rig.trailers.size {
+        if hits(track.rig, track.pose(hit.step), front, back) {
+          front == hit.front and back >= hit.back
+        }
+      }
+    }
+}
 
 // No two bodies hit each other at any step before this one.
 pub spec fn keeps_apart_before(track: Track, end: Int) -> Bool {
@@ -33,6 +124,6 @@ spec fn hits(rig: Rig, pose: Pose, front: Int, back: Int) -> Bool {
 // A nanometer is allowed for the error in a float.
 spec fn are_within_4_cm(rig: Rig, pose: Pose, front: Int, back: Int) -> Bool {
   if rig.outline(pose, front) returns ahead {
-    if rig.outline(pose, back) returns behind { ahead.gap(behind) <= 0.04 + 1e-9 }
+    if rig.outline(pose, back) returns behind { ahead.is_within(behind, 0.04 + 1e-9) }
   }
 }

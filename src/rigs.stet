@@ -42,6 +42,9 @@ pub fn Rig.body(self, body: Int) -> Body {
 pub fn Rig.outline(self, pose: Pose, body: Int) -> Shape { @body(body).outline(pose.axles[body]) }
 
 pub fn Rig.outlines(self, pose: Pose) -> List<Shape> {
+  claim result.size == @trailers.size + 1
+  claim every body in 0..=@trailers.size { identical(result[body], @outline(pose, body)) }
+
   List.filled_by(@body_count(), body => @outline(pose, body))
 }
 
