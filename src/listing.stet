@@ -1,12 +1,13 @@
 // The table of one rig's maneuvers, with their clearances or why they failed.
 import unicode
+import ./clearance { Millimeters }
 import ./maneuvers { Clearance, Fault, Maneuver, listed_range_mm }
 import ./rigs { Rig }
 import ./survey { Visit }
 
-pub type Listing { rows: List<List<Text>> = [] }
+pub type Listing { margin: Millimeters, rows: List<List<Text>> = [] }
 
-pub fn Listing.new() -> Listing { Listing {} }
+pub fn Listing.new(margin: Millimeters) -> Listing { Listing { margin } }
 
 pub fn Listing.add_through_route(edit self, maneuver: Maneuver) { @add("-", "route", maneuver) }
 
@@ -31,7 +32,8 @@ fn Listing.add(edit self, slot: Str, kind: Str, maneuver: Maneuver) {
   match maneuver.outcome {
     :passed(clearances) => {
       hitches = track.peak_hitch_angles().map(degrees).join(" ")
-      @rows.push([slot, name, degrees(track.peak_steering()), hitches, describe_room(clearances)])
+      room = describe_room(clearances, @margin)
+      @rows.push([slot, name, degrees(track.peak_steering()), hitches, room])
     }
     :failed(failure) => {
       place = "{tenths(failure.at.x)},{tenths(failure.at.y)}"
@@ -40,8 +42,8 @@ fn Listing.add(edit self, slot: Str, kind: Str, maneuver: Maneuver) {
   }
 }
 
-fn describe_room(clearances: [Clearance]) -> Text {
-  if clearances.is_empty() { return "all over {meters(listed_range_mm)}" }
+fn describe_room(clearances: [Clearance], margin: Millimeters) -> Text {
+  if clearances.is_empty() { return "all over {meters(margin + listed_range_mm)}" }
   clearances.map(found => "{meters(found.millimeters)} {found.obstacle}").join(", ")
 }
 

@@ -42,7 +42,7 @@ fn check_rig(plan: Plan, rig: Rig, columns: Int) -> (Text, Map<Text, Verdict>) {
       and identical(tried, next)
   }
 
-  var maneuvers = Listing(), ground = Drawing(plan, columns)
+  var maneuvers = Listing(plan.margin), ground = Drawing(plan, columns)
   for trip in plan.through_routes {
     maneuver = survey.check_through_route(plan, rig, trip)
     maneuvers.add_through_route(maneuver)

@@ -112,6 +112,8 @@ fn Yard.drive(self, start: Pose, gear: Gear, waypoints: [Point]) -> Track? {
   track
 }
 
+fn spell_meters(millimeters: Int) -> Text { (F64(millimeters / 10) / 100.0).to_fixed(2) }
+
 // Returns the clearances that should be listed, or none if something is too close.
 fn Yard.room(self, bay: Bay, track: Track) -> List<Text>? {
   if model.self_hit(track) is not none { return none }
@@ -122,12 +124,10 @@ fn Yard.room(self, bay: Bay, track: Track) -> List<Text>? {
   var listed = List<Text>()
   for label, millimeters in model.clearances(track, @things + full) {
     if millimeters <= 0 or millimeters < @margin { return none }
-    if millimeters <= @margin + 2000 {
-      listed.push("{(F64(millimeters / 10) / 100.0).to_fixed(2)} {label}")
-    }
+    if millimeters <= @margin + 2000 { listed.push("{spell_meters(millimeters)} {label}") }
   }
 
-  if listed.is_empty() { ["all over 2.00"] } else { listed.sorted() }
+  if listed.is_empty() { ["all over {spell_meters(@margin + 2000)}"] } else { listed.sorted() }
 }
 
 fn Bay.is_clear(self, track: Track, steps: Int) -> Bool {
