@@ -27,6 +27,8 @@ pub fn first_hit(track: Track) -> Hit? {
     invariant keeps_apart_before(track, step)
 
     outlines = rig.outlines(track.pose(step))
+
+    // These tie the search over outlines to the rule, which speaks of the rig and its pose.
     prove identical(hitting_gap, 0.04 + 1e-9)
     prove every a in 0..=rig.trailers.size {
       every b in 0..=rig.trailers.size {
