@@ -13,13 +13,24 @@ None.
 7. Rigs move as real ones do: wheels don't slide sideways, and trailers stay on their hitches.
 8. No maneuver passes in which two bodies that are tested against each other touch, even between two steps.
 9. A rig is never said to hit itself unless the two bodies that are named really came within 4 cm.
+10. In a plan with gates, a slot is usable only if the rig comes in by a gate and leaves by one.
+11. Found lines, pasted into the plan, pass for their rig without `--find`, with the same angles and clearances.
+12. `--find` never makes a verdict worse.
 
 ## Other rules
 - Only the trailers have to fit in a slot, or the tractor if it has none.
 - A full slot is blocked up to its lines.
 - A step that needs more than full lock fails.
-- An entry need only start, and an exit end, clear of its slot.
-- Through routes are also tried with every slot full.
+- An entry starts, and an exit ends, clear of its slot. In a plan with no gates, that's all that is asked of them.
+- In a plan with gates, an entry starts with the whole rig on the outer side of some gate's line, and the tractor's rear axle comes in between that gate's posts. In an exit that axle goes out between a gate's posts, and the whole rig ends on its outer side. A maneuver that doesn't, and has no other failure, fails at its end.
+- A gate's line runs on past its posts, and a rig that just touches it is still on the outer side. The axle has to pass between the posts once, and may go anywhere before or after that.
+- A gate cuts no gap in a fence. Its ends are posts of radius 0 in every maneuver. An `only in` gate is also a fence to exits, and an `only out` gate to entries. A gate is drawn over a fence that crosses it.
+- Through routes are also tried with every slot full. They needn't use a gate, and may pass a one-way gate in either direction.
+- `--find` needs a gate in and a gate out, which may be the same one. It searches only for the slots that a rig's drawn routes don't make usable, and none of those stays `untried`.
+- A found entry starts square to its gate, facing in. No found route changes gear more than six times. It's judged by every rule for a drawn one.
+- A slot shows at most one found entry and one found exit, after its drawn routes, and no failed tries. The search looks for both first. Failing that, it pairs a found route with a drawn one, which is then listed again beside it.
+- The same plan always gives the same report. `--rig` and `--slot` don't change a checked slot's verdict or its found routes.
+- A search of 200 slots takes under two minutes for a rig, even if many can't be reached.
 - A maneuver reports only its first failure, and its swept ground is drawn up to there. If an obstacle is too close, the place given is the point of it that's nearest to the rig. Otherwise it's the tractor's rear axle.
 - At the same step, an obstacle is reported before a rig that hits itself, and that before a driver who gives up or a rig that ends in the wrong place. Among pairs of bodies, `A hits B` names the one whose A is nearest the front, and then whose B is.
 - A body that comes within 2 cm of an obstacle counts as hitting it, since it could have between steps.
@@ -27,6 +38,6 @@ None.
 - A margin is rounded up to a whole millimeter as it's read, so `margin 0.6096` is 0.61 everywhere.
 - A corner gets a smaller radius if the runs beside it are too short. One of 136° or more fails as doubling back, so a U-turn takes two corners.
 - A maneuver fails if the leading axle strays 3 m from its route, or the tractor rolls ten times a leg's length. A rig can't back at all if a hitch is exactly as far ahead of its axle as a later trailer's wheelbase, since no steering can then hold both.
-- No two slots or rows, and no two rigs, may share a name. Slots may not overlap by 2 cm or more.
+- No two slots or rows, no two gates, and no two rigs, may share a name. Slots may not overlap by 2 cm or more.
 - Numbers have ranges that keep the stepping accurate and finite. Coordinates and a yard's lengths go up to 10,000 m, and a vehicle's dimensions up to 50 m. Wheelbases, lengths, widths and corner radii are at least 0.5 m. A steering lock is from 1° to 80°, and a hitch limit from 1° to 120°.
 - A hitch is within the towing body's wheelbase of its axle, and a trailer's axle is behind that axle.
