@@ -5,11 +5,6 @@ import ./plans { Kind, Plan, Route }
 import ./survey { Verdict }
 import ./tracks { stride_mm }
 
-pub const legend = """
-  : swept by a tractor    . swept only by trailers    X a maneuver failed here
-  # fence    O post    % parked trailer    + usable slot    - other slot
-  """
-
 // A character is about twice as tall as it's wide.
 const cell_aspect = 2.0
 
@@ -17,6 +12,14 @@ const cell_aspect = 2.0
 type Cell = (Int, Int)
 
 pub type Drawing { cell_width: F64, marks: Map<Cell, Char> = Map(), failures: List<Point> = [] }
+
+pub fn legend(plan: Plan) -> Text {
+  gate = if plan.gates.is_empty() { "" } else { "= gate    " }
+  """
+    : swept by a tractor    . swept only by trailers    X a maneuver failed here
+    # fence    {gate}O post    % parked trailer    + usable slot    - other slot
+    """
+}
 
 // Chooses a scale at which the plan is at most about this many columns wide, and as tall.
 pub fn Drawing.new(plan: Plan, columns: Int) -> Drawing {
@@ -48,6 +51,7 @@ pub fn Drawing.finish(take self, plan: Plan, verdicts: Map<Text, Verdict>) -> Te
   var lettered = Set<Cell>()
   for name, slot in plan.slots { @label(slot.shape, name, edit lettered) }
   for obstacle in plan.obstacles { @fill(obstacle.shape, mark_for(obstacle.kind)) }
+  for gate in plan.gates { @fill(gate.opening(), mark_for(:gate)) }
   for spot in @failures { @marks[@cell_at(spot)] = 'X' }
   if @marks.is_empty() { "There's nothing to draw.\n" } else { @text() }
 }
@@ -57,6 +61,7 @@ table mark_for(kind: Kind) -> Char {
   :post      => 'O'
   :parked    => '%'
   :full_slot => '-'
+  :gate      => '='
 }
 
 fn Drawing.sweep(edit self, outlines: [Shape]) {

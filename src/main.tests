@@ -124,7 +124,7 @@ fn refusal(exit_code: u8, message: Str) -> CommandResult {
 
 test "a plan that's wrong or missing is refused" with scenarios {
   with_tool(() => {
-    expect run_command("", input: "\ngate") == refusal(1, "line 2: `gate` isn't a statement")
+    expect run_command("", input: "\ndoor") == refusal(1, "line 2: `door` isn't a statement")
     expect run_command("", input: "") == refusal(1, "the plan has no rig")
     expect run_command("x") == refusal(2, "\"x\": no such file or folder")
     expect run_command("--help").stdout.contains("usage")
@@ -260,4 +260,22 @@ test "the room with nothing near is rounded down, and anything closer is listed"
       forward 20,0
     """)
   expect printed.contains("route by      0.0°         {room}\n")
+}
+
+const van = "rig van\ntractor wheelbase 4 width 2 front 1 rear 1.5 steering 40\n"
+
+test "a gate is drawn, and is in the legend" {
+  printed = report_on("{van}fence f 0,0 10,0\ngate g at 20,0 heading north width 20")
+  expect printed.contains("0 |##########=====================\n")
+  expect printed.contains("\n# fence    = gate    O post    % parked trailer    + usable slot")
+}
+
+test "a gate's ends are posts, and it cuts no gap in a fence" {
+  (lines, row) = each(
+    ("gate g at 10,0 heading east width 3.001", "0.48 gate g"),
+    ("gate g at 10,0 heading west width 3.001 only in", "0.48 gate g"),
+    ("gate g at 10,2 heading east width 3", "FAILED at 10.0,0.5: tractor hits gate g"),
+    ("gate g at 10,0 heading east width 9\nfence f 10,-9 10,9", "tractor hits fence f"),
+  )
+  expect report_on("{van}route r from 0,0 heading east\nforward 20,0\n{lines}").contains("{row}\n")
 }

@@ -66,7 +66,7 @@ test "each leg's corners are rounded to its own radius" {
 fn obstacle_north(kind: Kind, y: F64) -> Obstacle {
   (spot, north) = (point(12.0, y), point(0.0, 1.0))
   shape = match kind {
-    :fence => Shape.segment(spot, spot + north * 9.0)
+    :fence | :gate => Shape.segment(spot, spot + north * 9.0)
     :post => Shape.circle(spot + north * 0.25, 0.25)
     :parked | :full_slot => Shape.rectangle(spot, north, 14.0, 2.6)
   }

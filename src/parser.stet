@@ -1,4 +1,5 @@
 // Reads a plan file. README.md describes the format.
+import ./gates { Gate }
 import ./geometry { Point, Shape, toward }
 import ./plans { Leg, Obstacle, Plan, Route, Slot, Trip }
 import ./rigs { Axle, Body, Rig, Trailer }
@@ -56,6 +57,7 @@ fn Draft.add(edit self, block: Block) {
   match head.keyword {
     "margin" => @set_margin(edit head)
     "fence" => @add_fence(edit head)
+    "gate" => @add_gate(edit head)
     "post" => {
       name = head.next("a name")
       shape = Shape.circle(head.point("at"), head.number("radius", 0.0, max_meters))
@@ -103,6 +105,29 @@ fn Draft.add_fence(edit self, edit line: Statement) {
     shape = Shape.segment(corners[end - 1], corners[end])
     @plan.obstacles.push(Obstacle { kind: :fence, name, shape })
   }
+}
+
+fn Draft.add_gate(edit self, edit line: Statement) {
+  name = line.next("a name")
+  if @plan.gates.any(other => other.name == name) {
+    fail line.mistake("there's already a gate named {name}")
+  }
+
+  middle = Axle(line.point("at"), line.heading())
+  var gate = Gate { name, middle, width: line.number("width", 0.5, max_meters) }
+  if line.has("only") {
+    gate.only = match line.value("only") {
+      "in" => :inward
+      "out" => :outward
+      else => fail line.mistake("`only` must be followed by `in` or `out`")
+    }
+  }
+
+  for post in gate.posts() {
+    @plan.obstacles.push(Obstacle { kind: :gate, name, shape: Shape.circle(post, 0.0) })
+  }
+
+  @plan.gates.push(gate)
 }
 
 fn read_rectangle(edit line: Statement) -> Shape {

@@ -24,6 +24,28 @@ test "obstacles are read, despite comments and a Windows editor" {
   expect plan.obstacles[2].shape == Shape.circle(point(1.0, 2.0), 0.1)
 }
 
+test "a gate has a post at each end, and may be one-way" {
+  plan = parse("""
+    gate a at 5,20 heading east width 12
+    gate only only in width 4 heading north at 0,0
+    gate c at 9,9 heading 30 width 4 only out
+    """)
+  expect plan.gates.map(gate => gate.only) == [none, :inward, :outward]
+  expect plan.obstacles[..2] == [14.0, 26.0].map(y => Obstacle {
+    kind: :gate,
+    name: "a",
+    shape: Shape.circle(point(5.0, y), 0.0),
+  })
+}
+
+test "a gate has to make sense" {
+  gate = "gate g at 0,0 heading east width 9"
+  expect mistake_in("{gate}\n{gate}") == "2: there's already a gate named g"
+  expect mistake_in("{gate} only") == "1: `only` needs a value"
+  expect mistake_in("{gate} only up") == "1: `only` must be followed by `in` or `out`"
+  expect mistake_in("{gate} only in only out") == "1: didn't expect `only`"
+}
+
 test "a margin is rounded up to the millimeter" {
   expect parse("margin 2.007").margin == 2007
   expect parse("margin 0.0701").margin == 71
@@ -71,6 +93,7 @@ test "each number is accepted at the ends of its range, and refused beyond them"
     ("slot A at 0,0 heading east width 3", "length", 0.5, 10_000.0),
     ("slot A at 0,0 heading east length 9", "width", 0.5, 10_000.0),
     ("slot A at 0,0 length 9 width 3", "heading", -360.0, 360.0),
+    ("gate g at 0,0 heading east", "width", 0.5, 10_000.0),
     ("post p at 0,0", "radius", 0.0, 10_000.0),
     ("{route}\nforward 9,0", "radius", 0.5, 10_000.0),
     ("", "margin", 0.0, 10_000.0),

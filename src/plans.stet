@@ -1,5 +1,6 @@
 // What the manager gives: the yard, the rigs and their routes.
 import ./clearance { Millimeters }
+import ./gates { Gate }
 import ./geometry { Point, Shape }
 import ./rigs { Axle, Rig }
 import ./tracks { Gear }
@@ -9,6 +10,7 @@ pub table Kind | noun: Str {
   post         | "post"
   parked       | "parked trailer"
   full_slot    | "slot"
+  gate         | "gate"
 }
 
 // The lengths of one fence are separate obstacles with the same name.
@@ -27,7 +29,8 @@ pub data Slot { shape: Shape, entries: List<Trip> = [], exits: List<Route> = [] 
 
 pub data Plan {
   margin: Millimeters = 0,
-  obstacles: List<Obstacle> = [],
+  obstacles: List<Obstacle> = [],  // including the posts of the gates
+  gates: List<Gate> = [],
   slots: Map<Text, Slot> = Map(),
   rigs: List<Rig> = [],
   through_routes: List<Trip> = [],

@@ -57,7 +57,7 @@ fn check_rig(plan: Plan, rig: Rig, columns: Int) -> (Text, Map<Text, Verdict>) {
     }
   })
 
-  ("{ground.finish(plan, verdicts)}{drawing.legend}\n\n{maneuvers.text()}", verdicts)
+  ("{ground.finish(plan, verdicts)}{drawing.legend(plan)}\n\n{maneuvers.text()}", verdicts)
 }
 
 fn summary_rows(rig: Rig, verdicts: Map<Text, Verdict>) -> List<List<Text>> {
