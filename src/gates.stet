@@ -1,6 +1,10 @@
 // The openings by which rigs come into the yard and leave it.
 import ./geometry { Point, Shape }
-import ./rigs { Axle }
+import ./rigs { Axle, Pose, Rig }
+import ./tracks { Track }
+
+// What's on a gate's line is outside it. The nanometer keeps a float's error from deciding that.
+const max_outer_depth = 1e-9
 
 pub type Direction = inward | outward
 
@@ -13,3 +17,76 @@ pub fn Gate.posts(self) -> [Point; 2] {
 }
 
 pub fn Gate.opening(self) -> Shape { Shape.segment(@posts()[0], @posts()[1]) }
+
+pub fn Gate.allows(self, direction: Direction) -> Bool { @only is none or @only == direction }
+
+// Returns how far a spot is inside the gate's line, which is negative on the outer side.
+pub fn Gate.depth(self, spot: Point) -> F64 { @middle.facing.dot(spot - @middle.at) }
+
+// Returns the depth of the part of a rig that's farthest in.
+pub fn Gate.rig_depth(self, rig: Rig, pose: Pose) -> F64 {
+  var deepest = -F64.infinity()
+  for outline in rig.outlines(pose) {
+    for corner in outline.corners() { deepest = max(deepest, @depth(corner)) }
+  }
+
+  deepest
+}
+
+// Says whether a short move goes between the posts, in this direction.
+pub fn Gate.is_crossed(self, direction: Direction, from: Point, to: Point) -> Bool {
+  (outer, inner) = match direction {
+    :inward => (from, to)
+    :outward => (to, from)
+  }
+
+  @depth(outer) <= max_outer_depth
+    and @depth(inner) > max_outer_depth
+    and @middle.facing.cross(inner - @middle.at).abs() < @width / 2.0
+}
+
+// Says whether a rig comes in by one of the gates, or leaves by one. With no gates, it needn't.
+pub fn are_used(gates: [Gate], track: Track, direction: Direction) -> Bool {
+  claim result == keeps_to_gates(track, gates, direction)
+
+  gates.is_empty() or gates.any(gate => gate.is_used(track, direction))
+}
+
+fn Gate.is_used(self, track: Track, direction: Direction) -> Bool {
+  claim result == goes_through(track, self, direction)
+
+  outer_end = match direction {
+    :inward => 0
+    :outward => track.steps.size
+  }
+
+  if not (@allows(direction) and @rig_depth(track.rig, track.pose(outer_end)) <= max_outer_depth) {
+    return false
+  }
+
+  for step in 0..track.steps.size {
+    if @is_crossed(direction, track.pose(step).axles[0].at, track.pose(step + 1).axles[0].at) {
+      return true
+    }
+  }
+
+  false
+}
+
+pub spec fn keeps_to_gates(track: Track, gates: [Gate], direction: Direction) -> Bool {
+  opaque
+  gates.size == 0 or any gate in gates { goes_through(track, gate, direction) }
+}
+
+// The gate is open in this direction, and the tractor's rear axle passes between its posts. The
+// whole rig is on its outer side at the start of a way in, or at the end of a way out.
+spec fn goes_through(track: Track, gate: Gate, direction: Direction) -> Bool {
+  outer_end = if direction is :inward { 0 } else { track.steps.size }
+  (gate.only is none or gate.only == direction)
+    and (if gate.rig_depth(track.rig, track.pose(outer_end)) returns depth { depth <= 1e-9 })
+    and any step in 0..track.steps.size {
+      track.pose(step).axles.first() is some(from)
+        and track.pose(step + 1).axles.first() is some(to)
+        and gate.is_crossed(direction, from.at, to.at)
+    }
+}

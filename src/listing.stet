@@ -62,6 +62,8 @@ fn describe(fault: Fault, rig: Rig) -> Text {
     :starts_in_slot => "the rig starts in the slot"
     :not_parked(body) => "{body_name(rig, body)} doesn't end inside the slot"
     :still_in_slot => "the rig doesn't get clear of the slot"
+    :misses_gates(:inward) => "the rig doesn't come in by a gate"
+    :misses_gates(:outward) => "the rig doesn't leave by a gate"
   }
 }
 

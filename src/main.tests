@@ -1,5 +1,6 @@
 // These tests run the real main on a simulated machine.
 import server/scenarios { CommandResult, run_command, start_command }
+import ./samples { gated_yard }
 
 // Three slots side by side, each entered straight back. A post blocks the way into A2, and another
 // the way out of A3.
@@ -278,4 +279,42 @@ test "a gate's ends are posts, and it cuts no gap in a fence" {
     ("gate g at 10,0 heading east width 9\nfence f 10,-9 10,9", "tractor hits fence f"),
   )
   expect report_on("{van}route r from 0,0 heading east\nforward 20,0\n{lines}").contains("{row}\n")
+}
+
+test "with gates, a slot is usable only by a way in through one and a way out through one" {
+  printed = report_on(gated_yard)
+  failures = printed.lines().filter(row => row.contains("FAILED"))
+  expect failures.map(row => row.words().list().join(" ")) == [
+    "A2 exit to-aisle FAILED at 105.0,20.0: the rig doesn't leave by a gate",
+    "A3 exit half-out FAILED at 128.0,20.0: the rig doesn't leave by a gate",
+    "A4 exit wrong-way FAILED at 0.0,20.9: tractor is too close to gate west",
+    "A5 entry from-aisle FAILED at 51.8,-1.6: the rig doesn't come in by a gate",
+    "A6 entry nose-over FAILED at 55.8,-1.6: the rig doesn't come in by a gate",
+    "A7 entry wrong-way FAILED at 120.0,21.3: tractor is too close to gate east",
+  ]
+}
+
+test "a gate only counts if the rig goes the whole way through it" {
+  yard_by = """
+    slot A at 30,0 heading east length 8 width 4
+    entry e for A from 0,0 heading east
+      forward park
+    exit x for A
+      reverse 0,0
+
+    """
+  (gates, verdict) = each(
+    ("gate g at 5,0 heading east width 9", "usable"),  // The bumper is just on the line.
+    ("gate g at 4.99,0 heading east width 9", "unreachable"),
+    ("gate g at 9,0 heading west width 9", "unreachable"),
+    ("gate g at 9,9 heading east width 9", "unreachable"),
+    ("gate g at 9,-9 heading east width 9", "unreachable"),
+    ("gate g at 50,0 heading east width 9", "unreachable"),
+    ("gate g at 9,0 heading east width 9 only in", "trapped"),
+    ("gate g at 9,0 heading east width 9 only out", "unreachable"),
+    ("gate g at 9,9 heading east width 9\ngate h at 3,0 heading east width 9", "unreachable"),
+    ("gate g at 9,9 heading east width 9\ngate h at 9,0 heading east width 9", "usable"),
+  )
+  expect report_on(van + yard_by + gates).words().list().last_items(5)
+    == [verdict, "1", "of", "1", "A"]
 }

@@ -1,6 +1,7 @@
 // Drives one rig along one route, and judges how that went.
 import ./clearance { Millimeters, approach, gap_follows_corners, is_too_close, room }
 import ./driver { Lost }
+import ./gates { Direction, Gate, are_used, keeps_to_gates }
 import ./geometry { Point, Shape }
 import ./pairs { Hit, is_first_hit, keeps_apart, keeps_apart_before }
 import ./plans { Obstacle, Route }
@@ -23,6 +24,7 @@ pub type Fault =
   | starts_in_slot
   | not_parked(body: Int)
   | still_in_slot
+  | misses_gates(Direction)
 
 // `step` is how many steps the rig had taken.
 pub data Failure { fault: Fault, step: Int, at: Point }
@@ -35,6 +37,14 @@ pub data Maneuver { route: Text, track: Track, outcome: Outcome }
 
 pub fn Maneuver.has_passed(self) -> Bool { @outcome is :passed(_) }
 
+fn Goal.direction(self) -> Direction? {
+  match self {
+    :pass_through => none
+    :enter(_) => :inward
+    :leave(_) => :outward
+  }
+}
+
 pub fn attempt(
   rig: Rig,
   start: Pose,
@@ -42,6 +52,7 @@ pub fn attempt(
   goal: Goal,
   obstacles: [Obstacle],
   margin: Millimeters,
+  gates: [Gate] = [],
 ) -> Maneuver {
   claim identical(result.track.rig, rig) and identical(result.track.start, start)
 
@@ -92,8 +103,13 @@ pub fn attempt(
   // An entry that passes goes from clear of its slot to inside it, and an exit ends clear of it.
   claim if result.outcome is :passed(_) { meets_goal(result.track, goal) }
 
+  // Where there are gates, an entry that passes comes in by one, and an exit leaves by one.
+  claim if result.outcome is :passed(_) and goal.direction() is some(direction) {
+    keeps_to_gates(result.track, gates, direction)
+  }
+
   // A maneuver fails only if the driver gave up, an obstacle was too close, the rig really hit
-  // itself just where it says, or it missed its goal.
+  // itself just where it says, or it missed its goal or else the gates.
   claim if result.outcome is :failed(failure) {
     match failure.fault {
       :overrun(_) | :lost(_) => driver.follow failed _
@@ -102,6 +118,10 @@ pub fn attempt(
         and failure.step == hit.step
         and identical(failure.at, result.track.pose(hit.step).axles[0].at)
       :starts_in_slot | :not_parked(_) | :still_in_slot => not meets_goal(result.track, goal)
+      :misses_gates(direction) => goal.direction() == direction
+        and not keeps_to_gates(result.track, gates, direction)
+        and meets_goal(result.track, goal)
+        and failure.step == result.track.steps.size
     }
   }
 
@@ -115,6 +135,7 @@ pub fn attempt(
     else sooner(first_contact(clearances, margin), self_contact(track))
     else halt
     else bad_end(track, goal)
+    else missed_gates(track, goal, gates)
   outcome: Outcome = if failure is some(first) {
     :failed(first)
   } else {
@@ -365,6 +386,12 @@ fn bad_end(track: Track, goal: Goal) -> Failure? {
   }
 
   Failure { fault, step: track.steps.size, at: end.axles[0].at }
+}
+
+fn missed_gates(track: Track, goal: Goal, gates: [Gate]) -> Failure? {
+  direction = try goal.direction()
+  if are_used(gates, track, direction) { return none }
+  Failure { fault: :misses_gates(direction), step: track.steps.size, at: track.end().axles[0].at }
 }
 
 fn body_outside(rig: Rig, pose: Pose, slot: Shape) -> Int? {

@@ -110,3 +110,41 @@ pub fn park(gear: Gear, slot: Shape) -> Leg { Leg { ..leg(gear, []), parks_in: s
 pub fn post(name: Str, x: F64, y: F64) -> Obstacle {
   Obstacle { kind: :post, name, shape: Shape.circle(point(x, y), 0.0) }
 }
+
+pub const sleeper = """
+  rig sleeper-53
+    tractor wheelbase 6 width 2.5 front 1.2 rear 0.9 steering 42
+    trailer wheelbase 12.5 width 2.6 front 0.9 rear 2.75 hitch 0.3 fold 75
+
+  """
+
+// Only A1 has routes both from a gate and to one.
+pub const gated_yard = sleeper + """
+  margin 0.15
+  fence north 0,26 0,32 120,32 120,26
+  fence south 0,14 0,-18 120,-18 120,14
+  gate west at 0,20 heading east width 12 only in
+  gate east at 120,20 heading west width 12 only out
+  row A count 8 step 4,0 at 36,0 heading south length 17 width 4
+  entry by-gate for A1,A2,A3,A4 from -8,20 heading east
+    forward 6,20 22,24.1 @38.7,24.1
+    reverse radius 12.7 @0.4,22.9 @0,-2.4 park
+  exit by-gate for A1,A5,A6,A7
+    forward radius 13.2 @-0.2,23.9 @15.9,26.1 108,20 144,20
+  exit to-aisle for A2
+    forward radius 13.2 @-0.2,23.9 @15.9,26.1 105,20
+  exit half-out for A3
+    forward radius 13.2 @-0.2,23.9 @15.9,26.1 108,20 128,20
+  exit wrong-way for A4
+    forward radius 13.2 @0.2,23.9 @-15.9,26.1 12,20 -24,20
+  entry from-aisle for A5 from 20,24.1 heading east
+    forward @38.7,24.1
+    reverse radius 12.7 @0.4,22.9 @0,-2.4 park
+  entry nose-over for A6 from -6,20 heading east
+    forward 6,20 22,24.1 @38.7,24.1
+    reverse radius 12.7 @0.4,22.9 @0,-2.4 park
+  entry wrong-way for A7 from 128,20 heading west
+    forward 114,20 98,24.1 @-38.7,24.1
+    reverse radius 12.7 @-0.4,22.9 @0,-2.4 park
+
+  """

@@ -1,9 +1,10 @@
 // Decides which slots a rig can use.
-import ./clearance { Millimeters }
+import ./gates { Direction, Gate, keeps_to_gates }
+import ./geometry { Shape }
 import ./maneuvers { Maneuver, attempt, keeps_clear, meets_goal }
 import ./pairs { keeps_apart }
-import ./plans { Obstacle, Plan, Slot, Trip }
-import ./rigs { Rig }
+import ./plans { Obstacle, Plan, Route, Slot, Trip }
+import ./rigs { Pose, Rig }
 import ./tracks { Track }
 
 // One way into a slot and, if it got in, each way out from where it stopped.
@@ -18,7 +19,7 @@ pub fn check_slots(plan: Plan, rig: Rig, observe: fn(Str, [Visit])) -> Map<Text,
   claim every name: Text { result.has(name) == plan.slots.has(name) }
 
   // Every entry and exit is tried with all the other slots full, and the plan's own margin.
-  claim before attempt(_, _, _, goal, present, margin) {
+  claim before attempt(_, _, _, goal, present, margin, _) {
     margin == plan.margin
       and goal is :enter(target) | :leave(target)
       and every _, other in plan.slots {
@@ -37,7 +38,7 @@ pub fn check_slots(plan: Plan, rig: Rig, observe: fn(Str, [Visit])) -> Map<Text,
     if result.get(name) is some(:usable) {
       any tried in visits_to(plan, rig, name, slot) {
         any exit in tried.exits {
-          is_safe_round_trip(plan, rig, name, slot, tried.entry.track, exit.track)
+          is_safe_round_trip(plan, rig, name, slot.shape, tried.entry.track, exit.track)
         }
       }
     }
@@ -86,44 +87,53 @@ spec fn is_safe(track: Track, plan: Plan, empty_slot: Str?) -> Bool {
     }
 }
 
+spec fn is_open(gate: Gate, direction: Direction) -> Bool {
+  gate.only is none or gate.only == direction
+}
+
+// The rig uses a gate if there is one, and keeps the margin from those that it may not use.
+spec fn obeys_gates(track: Track, plan: Plan, direction: Direction) -> Bool {
+  keeps_to_gates(track, plan.gates, direction) and every gate in plan.gates {
+    is_open(gate, direction) or keeps_clear(track, gate.opening(), plan.margin)
+  }
+}
+
 // The rig gets into the slot, and then out again from just where it stopped.
 spec fn is_safe_round_trip(
   plan: Plan,
   rig: Rig,
   name: Str,
-  slot: Slot,
+  slot: Shape,
   way_in: Track,
   way_out: Track,
 ) -> Bool {
   identical(way_in.rig, rig)
-    and meets_goal(way_in, :enter(slot.shape))
+    and meets_goal(way_in, :enter(slot))
     and is_safe(way_in, plan, name)
+    and obeys_gates(way_in, plan, :inward)
     and identical(way_out.rig, rig)
     and identical(way_out.start, way_in.end())
-    and meets_goal(way_out, :leave(slot.shape))
+    and meets_goal(way_out, :leave(slot))
     and is_safe(way_out, plan, name)
+    and obeys_gates(way_out, plan, :outward)
 }
 
 // Tries each of a slot's entries, with all the other slots full.
 pub fn visits_to(plan: Plan, rig: Rig, name: Str, slot: Slot) -> List<Visit> {
   claim result.size == slot.entries.size
   claim every index, trip in slot.entries {
-    identical(
-      result[index],
-      visit(rig, slot, trip, obstacles_with_full_slots(plan, name), plan.margin),
-    )
+    identical(result[index], visit(plan, rig, name, slot, trip))
   }
 
   claim every tried in result {
     every exit in tried.exits {
       if exit.outcome is :passed(_) {
-        is_safe_round_trip(plan, rig, name, slot, tried.entry.track, exit.track)
+        is_safe_round_trip(plan, rig, name, slot.shape, tried.entry.track, exit.track)
       }
     }
   }
 
-  obstacles = obstacles_with_full_slots(plan, name)
-  slot.entries.map(entry => visit(rig, slot, entry, obstacles, plan.margin))
+  slot.entries.map(entry => visit(plan, rig, name, slot, entry))
 }
 
 fn obstacles_with_full_slots(plan: Plan, empty_slot: Str?) -> List<Obstacle> {
@@ -154,52 +164,121 @@ fn obstacles_with_full_slots(plan: Plan, empty_slot: Str?) -> List<Obstacle> {
   obstacles
 }
 
-fn visit(rig: Rig, slot: Slot, trip: Trip, obstacles: [Obstacle], margin: Millimeters) -> Visit {
+// Returns all that's in the way of a slot's entries, or of its exits.
+pub fn obstacles_for(plan: Plan, slot: Str, direction: Direction) -> List<Obstacle> {
+  claim every obstacle in obstacles_with_full_slots(plan, slot) {
+    any listed in result { identical(listed, obstacle) }
+  }
+
+  // A gate is a fence just if it's for the other direction only.
+  claim every gate in plan.gates {
+    is_open(gate, direction) or any listed in result { identical(listed.shape, gate.opening()) }
+  }
+
+  claim every listed in result {
+    (any obstacle in obstacles_with_full_slots(plan, slot) { identical(listed, obstacle) })
+      or any gate in plan.gates {
+        not is_open(gate, direction) and identical(listed.shape, gate.opening())
+      }
+  }
+
+  var obstacles = obstacles_with_full_slots(plan, slot)
+  for gate in plan.gates {
+    if not gate.allows(direction) {
+      obstacles.push(Obstacle { kind: :gate, name: gate.name, shape: gate.opening() })
+    }
+  }
+
+  obstacles
+}
+
+// Tries one way into a slot, with all the other slots full.
+pub fn try_entry(plan: Plan, rig: Rig, name: Str, slot: Shape, trip: Trip) -> Maneuver {
+  claim identical(result.track.rig, rig)
+  claim if result.outcome is :passed(_) {
+    meets_goal(result.track, :enter(slot))
+      and is_safe(result.track, plan, name)
+      and obeys_gates(result.track, plan, :inward)
+  }
+
+  // It's this route that is tried, and against nothing more than that.
+  claim identical(
+    result,
+    attempt(
+      rig,
+      rig.straight_pose(trip.start),
+      trip.route,
+      :enter(slot),
+      obstacles_for(plan, name, :inward),
+      plan.margin,
+      plan.gates,
+    ),
+  )
+
+  (start, obstacles) = (rig.straight_pose(trip.start), obstacles_for(plan, name, :inward))
+  attempt(rig, start, trip.route, :enter(slot), obstacles, plan.margin, plan.gates)
+}
+
+// Tries one way out of a slot, with all the other slots full.
+pub fn try_exit(
+  plan: Plan,
+  rig: Rig,
+  name: Str,
+  slot: Shape,
+  start: Pose,
+  route: Route,
+) -> Maneuver {
+  claim identical(result.track.rig, rig) and identical(result.track.start, start)
+  claim if result.outcome is :passed(_) {
+    meets_goal(result.track, :leave(slot))
+      and is_safe(result.track, plan, name)
+      and obeys_gates(result.track, plan, :outward)
+  }
+
+  // It's this route that is tried, and against nothing more than that.
+  claim identical(
+    result,
+    attempt(
+      rig,
+      start,
+      route,
+      :leave(slot),
+      obstacles_for(plan, name, :outward),
+      plan.margin,
+      plan.gates,
+    ),
+  )
+
+  obstacles = obstacles_for(plan, name, :outward)
+  attempt(rig, start, route, :leave(slot), obstacles, plan.margin, plan.gates)
+}
+
+fn visit(plan: Plan, rig: Rig, name: Str, slot: Slot, trip: Trip) -> Visit {
   // Every exit is tried after an entry that passed, from just where the rig stopped.
   claim result.exits.size == if result.entry.outcome is :passed(_) { slot.exits.size } else { 0 }
   claim every exit in result.exits { identical(exit.track.start, result.entry.track.end()) }
 
   // They are this slot's own routes, driven by this rig.
-  claim identical(
-    result.entry,
-    attempt(rig, rig.straight_pose(trip.start), trip.route, :enter(slot.shape), obstacles, margin),
-  )
+  claim identical(result.entry, try_entry(plan, rig, name, slot.shape, trip))
   claim every index, exit in result.exits {
     identical(
       exit,
-      attempt(
-        rig,
-        result.entry.track.end(),
-        slot.exits[index],
-        :leave(slot.shape),
-        obstacles,
-        margin,
-      ),
+      try_exit(plan, rig, name, slot.shape, result.entry.track.end(), slot.exits[index]),
     )
   }
 
   // An exit that passes completes a round trip that kept clear of every obstacle, and of itself.
   claim every exit in result.exits {
     if exit.outcome is :passed(_) {
-      meets_goal(result.entry.track, :enter(slot.shape))
-        and meets_goal(exit.track, :leave(slot.shape))
-        and identical(result.entry.track.rig, rig)
-        and identical(exit.track.rig, rig)
-        and keeps_apart(result.entry.track)
-        and keeps_apart(exit.track)
-        and every obstacle in obstacles {
-          keeps_clear(result.entry.track, obstacle.shape, margin)
-            and keeps_clear(exit.track, obstacle.shape, margin)
-        }
+      is_safe_round_trip(plan, rig, name, slot.shape, result.entry.track, exit.track)
     }
   }
 
-  start = rig.straight_pose(trip.start)
-  entry = attempt(rig, start, trip.route, :enter(slot.shape), obstacles, margin)
+  entry = try_entry(plan, rig, name, slot.shape, trip)
   var exits = List<Maneuver>()
   if entry.has_passed() {
     for route in slot.exits {
-      exits.push(attempt(rig, entry.track.end(), route, :leave(slot.shape), obstacles, margin))
+      exits.push(try_exit(plan, rig, name, slot.shape, entry.track.end(), route))
     }
   }
 
