@@ -13,6 +13,7 @@ data Options {
   plan: cli.File?,       // the yard plan, or standard input if there's none
   rig: Text?,            // check only this rig
   slot: Text?,           // check only this slot
+  summary: Bool,         // print only the last section, with each slot's verdict
   width: Columns = 100,  // draw the yard about this many characters wide
 }
 
@@ -33,7 +34,8 @@ fn run(options: Options) {
     fail Failure { exit_code: 1, message: "the plan has no rig" }
   }
 
-  text = report.write(narrowed(plan, options), options.width)
+  written = report.write(narrowed(plan, options), options.width)
+  text = if options.summary { written.summary } else { written.text() }
   io.with_stdout(print => print(text)) catch e {
     fail Failure { exit_code: 3, message: "the output is incomplete: {e}" }
   }

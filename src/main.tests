@@ -160,7 +160,7 @@ const border_yard: [u8] = embed "../examples/border.yard"
 test "in the example, the lamp traps the long rig but not the short one" {
   var plan = parser.parse(border_yard)
   plan.keep_routes_for("A8")
-  printed = report.write(plan, 100)
+  printed = report.write(plan, 100).text()
   expect printed.contains("FAILED at 60.9,26.0: trailer is too close to post lamp\n")
   expect printed.contains("sleeper-53  trapped   1 of 14  A8\n")
   expect printed.contains("daycab-40   usable    1 of 14  A8\n")
@@ -178,7 +178,7 @@ const close_double = """
 
 const u_turn = "route u-turn from 0,0 heading east\nforward radius 9 30,0 30,18 0,18\n"
 
-fn report_on(plan: Str) -> Text { report.write(parser.parse(plan), 30) }
+fn report_on(plan: Str) -> Text { report.write(parser.parse(plan), 30).text() }
 
 test "a double fails where its trailers meet, and its ground is drawn up to there" {
   printed = report_on(close_double + u_turn)
@@ -317,4 +317,21 @@ test "a gate only counts if the rig goes the whole way through it" {
   )
   expect report_on(van + yard_by + gates).words().list().last_items(5)
     == [verdict, "1", "of", "1", "A"]
+}
+
+test "--summary prints just the last section" with scenarios {
+  with_tool(() => {
+    printed = run_command("--summary", input: gated_yard).stdout
+    expect run_command("", input: gated_yard).stdout.ends_with("\n\n{printed}")
+    expect printed == """
+      == Slots ==
+
+      Rig         Verdict       Count  Slots
+      sleeper-53  usable       1 of 8  A1
+      sleeper-53  trapped      3 of 8  A2 A3 A4
+      sleeper-53  unreachable  3 of 8  A5 A6 A7
+      sleeper-53  untried      1 of 8  A8
+
+      """
+  })
 }

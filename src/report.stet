@@ -6,7 +6,11 @@ import ./plans { Plan }
 import ./rigs { Rig }
 import ./survey { Verdict, verdict_on, visits_to }
 
-pub fn write(plan: Plan, columns: Int) -> Text {
+pub data Report { rig_sections: Text, summary: Text }
+
+pub fn Report.text(self) -> Text { @rig_sections + @summary }
+
+pub fn write(plan: Plan, columns: Int) -> Report {
   // Each rig is summed up once, in turn, and by the verdicts on its own maneuvers.
   claim summary_rows.calls.size == plan.rigs.size
   claim before summary_rows(rig, verdicts) {
@@ -15,14 +19,17 @@ pub fn write(plan: Plan, columns: Int) -> Text {
       and are_verdicts_for(plan, rig, verdicts)
   }
 
-  var report = "", summary: List<List<Text>> = [["Rig", "Verdict", "Count", "Slots"]]
+  var rig_sections = "", summary: List<List<Text>> = [["Rig", "Verdict", "Count", "Slots"]]
   for rig in plan.rigs {
     (section, verdicts) = check_rig(plan, rig, columns)
-    report.add("== Rig {rig.name} ==\n\n{section}\n")
+    rig_sections.add("== Rig {rig.name} ==\n\n{section}\n")
     summary.append(summary_rows(rig, verdicts))
   }
 
-  "{report}== Slots ==\n\n{unicode.format_table(summary, [:left, :left, :right])}"
+  Report {
+    rig_sections,
+    summary: "== Slots ==\n\n{unicode.format_table(summary, [:left, :left, :right])}",
+  }
 }
 
 spec fn are_verdicts_for(plan: Plan, rig: Rig, verdicts: Map<Text, Verdict>) -> Bool {

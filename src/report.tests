@@ -14,7 +14,7 @@ test "the summary has a row for the usable slots, even if there are none" {
 }
 
 test "a rig with nowhere to go is told so" {
-  expect write(Plan { rigs: [semi()] }, 20).contains("\nThere are no routes to try.\n")
+  expect write(Plan { rigs: [semi()] }, 20).text().contains("\nThere are no routes to try.\n")
 }
 
 // A rig backs from `start` until its last axle is at `stop`, and then drives out by `way_out`.
@@ -173,7 +173,7 @@ fn printed_verdicts(report: Str, slot: Str) -> List<Str> {
 test "a report's verdicts and clearances are those of a plain model" (seed: u64) {
   var rng = random.new(seed)
   yard = random_yard(edit rng)
-  report = write(parser.parse(yard.text), 20)
+  report = write(parser.parse(yard.text), 20).text()
   for bay in yard.bays {
     (verdict, room_in, room_out) = yard.judge(bay)
     expect printed_verdicts(report, bay.name) == [verdict]
