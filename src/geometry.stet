@@ -73,6 +73,16 @@ pub fn Shape.is_within(self, other: Shape, distance: F64) -> Bool {
   not around.has_side_facing(other) and @gap(other) <= distance
 }
 
+// Returns the gap, but no more than `limit`. If the shapes overlap it's negative, by about as much
+// as one would have to move to clear the other.
+pub fn Shape.signed_gap(self, other: Shape, limit: F64) -> F64 {
+  radii = @radius + other.radius
+  ours = @distance_past_sides(other) - radii
+  if ours >= limit { return limit }
+  apart = max(ours, other.distance_past_sides(self) - radii)
+  if apart >= limit { limit } else if apart > 0.0 { min(@gap(other), limit) } else { apart }
+}
+
 // Returns the point of this shape that's nearest to a rectangle, which is in both if they overlap.
 pub fn Shape.nearest_point_to(self, other: Shape) -> Point {
   candidates = @crossings(other) + @corners() + other.corners()
@@ -124,6 +134,15 @@ fn Shape.has_side_facing(self, other: Shape) -> Bool {
   offset = other.center - @center
   @axis.dot(offset).abs() > @half_length + other.half_extent(@axis)
     or @axis.cross(offset).abs() > @half_width + other.half_extent(@axis.perpendicular())
+}
+
+// Returns the most by which the other rectangle is beyond one of this one's four sides.
+fn Shape.distance_past_sides(self, other: Shape) -> F64 {
+  offset = other.center - @center
+  max(
+    @axis.dot(offset).abs() - @half_length - other.half_extent(@axis),
+    @axis.cross(offset).abs() - @half_width - other.half_extent(@axis.perpendicular()),
+  )
 }
 
 // Returns how far the rectangle reaches from its center along a unit vector.

@@ -6,7 +6,7 @@ import ./tracks { Track, stride_mm }
 // Every moment is within half a step of a pose, and both bodies move, so they may come a whole
 // stride closer than they're seen. The nanometer keeps a float's error from deciding about a pair
 // that's built just that far apart.
-const hitting_gap = F64(stride_mm) / 1000.0 + 1e-9
+pub const hitting_gap = F64(stride_mm) / 1000.0 + 1e-9
 
 // Two bodies of one rig, and the step at which they hit each other.
 pub data Hit { step: Int, front: Int, back: Int }
@@ -48,6 +48,19 @@ pub fn first_hit(track: Track) -> Hit? {
   }
 
   none
+}
+
+// Returns each pair of bodies that could be said to hit each other.
+pub fn tested_pairs(rig: Rig) -> List<(Int, Int)> {
+  straight = rig.outlines(rig.straight_pose(Axle(point(0.0, 0.0), 0.0)))
+  var tested = List<(Int, Int)>()
+  for front in 0..straight.size {
+    for back in front + 2..straight.size {
+      if not are_close(straight, front, back) { tested.push((front, back)) }
+    }
+  }
+
+  tested
 }
 
 // Returns the pair nearest the front that's too close, and isn't when the rig stands straight.

@@ -35,6 +35,11 @@ pub fn Body.outline(self, axle: Axle) -> Shape {
 
 pub fn Rig.body_count(self) -> Int { @trailers.size + 1 }
 
+// Returns the sum of the bodies' lengths, which is about how long the rig is.
+pub fn Rig.rough_length(self) -> F64 {
+  @tractor.length() + @trailers.sum(towed => towed.body.length())
+}
+
 pub fn Rig.body(self, body: Int) -> Body {
   if body == 0 { @tractor } else { @trailers[body - 1].body }
 }
