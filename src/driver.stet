@@ -33,7 +33,7 @@ pub fn follow(edit track: Track, gear: Gear, waypoints: [Point], corner_radius: 
   lookahead = lookahead_for(track.rig, gear)
   rates: List<F64> = match gear {
     :forward => []
-    :reverse => settling.rates(track.rig.trailers, lookahead / settling_ratio) else fail Lost.strays
+    :reverse => hitch_rates(track.rig) else fail Lost.strays
   }
 
   var progress = 0.0, rolled = 0.0
@@ -65,6 +65,11 @@ pub fn leading_body(rig: Rig, gear: Gear) -> Int {
   }
 }
 
+// Returns how quickly each hitch is corrected in reverse, or none if the rig can't back at all.
+pub fn hitch_rates(rig: Rig) -> List<F64>? {
+  settling.rates(rig.trailers, lookahead_for(rig, :reverse) / settling_ratio)
+}
+
 fn lookahead_for(rig: Rig, gear: Gear) -> F64 {
   match gear {
     :forward => rig.tractor.wheelbase
@@ -82,7 +87,7 @@ fn lookahead_for(rig: Rig, gear: Gear) -> F64 {
 
 // Returns the tractor's curvature that backs the last trailer toward an arc. From the back, each
 // trailer asks the body ahead for the curvature that brings their hitch to the angle it needs.
-fn backing_curvature(rig: Rig, pose: Pose, arc: F64, rates: [F64]) -> F64 {
+pub fn backing_curvature(rig: Rig, pose: Pose, arc: F64, rates: [F64]) -> F64 {
   var curvature = arc
   for index, trailer in reverse rig.trailers {
     (wheelbase, offset) = (trailer.body.wheelbase, trailer.hitch_offset)
