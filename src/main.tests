@@ -1,6 +1,6 @@
 // These tests run the real main on a simulated machine.
 import server/scenarios { CommandResult, run_command, start_command }
-import ./samples { gated_yard }
+import ./samples { gated_yard, van }
 
 // Three slots side by side, each entered straight back. A post blocks the way into A2, and another
 // the way out of A3.
@@ -262,8 +262,6 @@ test "the room with nothing near is rounded down, and anything closer is listed"
     """)
   expect printed.contains("route by      0.0°         {room}\n")
 }
-
-const van = "rig van\ntractor wheelbase 4 width 2 front 1 rear 1.5 steering 40\n"
 
 test "a gate is drawn, and is in the legend" {
   printed = report_on("{van}fence f 0,0 10,0\ngate g at 20,0 heading north width 20")

@@ -244,7 +244,7 @@ fn drive(edit track: Track, route: Route) -> Failure? {
 }
 
 // Returns where the leading axle stops, for a rig that comes in by the mouth to be centered.
-fn parking_spot(rig: Rig, gear: Gear, slot: Shape) -> Point {
+pub fn parking_spot(rig: Rig, gear: Gear, slot: Shape) -> Point {
   pose = rig.straight_pose(Axle(geometry.point(0.0, 0.0), 0.0))
   var back = F64.infinity(), front = -F64.infinity()
   for body in first_parked_body(rig)..rig.body_count() {
@@ -258,7 +258,7 @@ fn parking_spot(rig: Rig, gear: Gear, slot: Shape) -> Point {
 }
 
 // A tractor may stand outside the slot, unless it has no trailer to leave there.
-fn first_parked_body(rig: Rig) -> Int {
+pub fn first_parked_body(rig: Rig) -> Int {
   if rig.trailers.is_empty() { 0 } else { 1 }
 }
 

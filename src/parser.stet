@@ -1,12 +1,10 @@
 // Reads a plan file. README.md describes the format.
 import ./gates { Gate }
 import ./geometry { Point, Shape, toward }
-import ./plans { Leg, Obstacle, Plan, Route, Slot, Trip }
+import ./plans { Leg, Obstacle, Plan, Route, Slot, Trip, default_corner_radius }
 import ./rigs { Axle, Body, Rig, Trailer }
 import ./statements { Statement, max_meters }
 import ./tracks { Gear }
-
-const default_corner_radius = 12.0
 
 // Slots may overlap by this many meters, since the step of an angled row has to be rounded.
 const overlap_tolerance = 0.02

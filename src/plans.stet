@@ -5,6 +5,8 @@ import ./geometry { Point, Shape }
 import ./rigs { Axle, Rig }
 import ./tracks { Gear }
 
+pub const default_corner_radius = 12.0
+
 pub table Kind | noun: Str {
   fence        | "fence"
   post         | "post"

@@ -148,3 +148,16 @@ pub const gated_yard = sleeper + """
     reverse radius 12.7 @-0.4,22.9 @0,-2.4 park
 
   """
+
+pub const van = "rig van\ntractor wheelbase 4 width 2 front 1 rear 1.5 steering 40\n"
+
+// A small yard for the van, with a way in at one end and a way out at the other.
+pub const lane_yard = """
+  margin 0.15
+  fence north 0,9 0,12 40,12 40,9
+  fence south 0,3 0,-9 40,-9 40,3
+  gate west at 0,6 heading east width 6 only in
+  gate east at 40,6 heading west width 6 only out
+  slot A at 20,0 heading south length 8 width 3
+
+  """

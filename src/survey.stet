@@ -164,8 +164,8 @@ fn obstacles_with_full_slots(plan: Plan, empty_slot: Str?) -> List<Obstacle> {
   obstacles
 }
 
-// Returns all that's in the way of a slot's entries, or of its exits.
-pub fn obstacles_for(plan: Plan, slot: Str, direction: Direction) -> List<Obstacle> {
+// Returns all that's in the way of a slot's entries, or of its exits. With no slot, all are full.
+pub fn obstacles_for(plan: Plan, slot: Str?, direction: Direction) -> List<Obstacle> {
   claim every obstacle in obstacles_with_full_slots(plan, slot) {
     any listed in result { identical(listed, obstacle) }
   }

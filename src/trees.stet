@@ -78,8 +78,18 @@ pub fn Tree.path_from(self, index: Int) -> List<Node> {
 }
 
 // Returns the nodes that share a small cell with a pose.
-pub fn Tree.near(self, pose: Pose, gate_ahead: Int?) -> List<Int> {
-  [0, 1, 2].filter_map(level => @by_cell.get(@cell_of(pose, level, gate_ahead)))
+pub fn Tree.near(self, pose: Pose) -> List<Int> {
+  var found = List<Int>()
+  for level in 0..=2 {
+    var cell = @cell_of(pose, level, none)
+    if @by_cell.get(cell) is some(index) { found.push(index) }
+    for gate in 0..@gates.size {
+      cell.gate_ahead = gate
+      if @by_cell.get(cell) is some(index) { found.push(index) }
+    }
+  }
+
+  found
 }
 
 // Grows until it has this many nodes, or there's nowhere new to go.

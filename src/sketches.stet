@@ -1,0 +1,228 @@
+// Rough routes between a slot and the gates. A coarse tree grows over the whole yard from the
+// gates, once for all the slots, and a fine one grows out of each slot. A sketch follows both to a
+// place where they meet. It isn't exact there, and no driver has tried it.
+import ./driver
+import ./gates { Direction, Gate }
+import ./geometry { Point, Shape, point }
+import ./ground { Ground, floor }
+import ./maneuvers { first_parked_body }
+import ./plans { Leg, default_corner_radius }
+import ./rigs { Axle, Pose, Rig }
+import ./tracks { Gear }
+import ./trees { Node, Time, Tree, gear_change_cost, max_gear_changes }
+
+// This bounds the time and memory for a very large yard. It's shared out among a rig's bodies.
+const max_road_axles = 2_000_000
+
+// What it costs for the two trees to be a meter apart where they meet.
+const mismatch_cost = 15.0
+
+// A sketch's straight runs are within this many meters of the path that they stand for.
+const sketch_tolerance = 0.2
+
+pub data Sketch { start: Pose, legs: List<Leg>, gate: Gate }
+
+// The ways from the gates to everywhere, or from everywhere to the gates.
+pub type Roads { direction: Direction, gates: List<Gate>, tree: Tree }
+
+data Meeting { cost: F64, local: Int, road: Int }
+
+// Where a rig has got to, and the gear in which it came.
+data Stop { pose: Pose, gear: Gear }
+
+pub fn Roads.new(ground: Ground, all_gates: [Gate], direction: Direction) -> Roads {
+  gates = all_gates.filter(gate => gate.allows(direction))
+  var roots = List<Node>()
+  for index, gate in gates { roots.append(outside(ground.rig, gate, index, direction)) }
+
+  time: Time = if direction is :inward { :onward } else { :backward }
+  var tree = Tree(ground, time, 1.0, roots, gates)
+  tree.grow(ground, max_road_axles / ground.rig.body_count())
+  Roads { direction, gates, tree }
+}
+
+// Returns poses just outside a gate. An entry starts square to it, but an exit may end at an angle,
+// or back out.
+fn outside(rig: Rig, gate: Gate, index: Int, direction: Direction) -> List<Node> {
+  angles: List<F64> = match direction {
+    :inward => [0.0]
+    :outward => [180.0, 150.0, 210.0, 120.0, 240.0, 90.0, 270.0, 0.0]
+  }
+
+  lanes = min(floor(gate.width / 3.0), 20)
+  var roots = List<Node>()
+  for degrees in angles {
+    heading = gate.middle.heading + degrees.to_radians()
+    depth = gate.rig_depth(rig, rig.straight_pose(Axle(gate.middle.at, heading)))
+    aside = degrees.to_radians().sin()
+    for lane in -lanes..=lanes {
+      across = gate.width * F64(lane) / F64(2 * lanes + 1) + aside * rig.rough_length()
+      for setback in [0.3, 4.0, 8.0] {
+        at = gate.middle.at + point(-depth - setback, across).rotate(gate.middle.facing)
+        cost = setback + 0.3 * F64(lane.abs()) + 15.0 * aside.abs()
+        roots.push(Node { pose: rig.straight_pose(Axle(at, heading)), cost, gate_ahead: index })
+      }
+    }
+  }
+
+  roots
+}
+
+// Returns where a rig may stand after coming into a slot in this gear. It's best centered.
+pub fn parked(rig: Rig, slot: Shape, gear: Gear) -> List<Node> {
+  facing = slot.axis * gear.sign
+  heading = facing.y.atan2(facing.x)
+  leader = rig.straight_pose(Axle(point(0.0, 0.0), heading)).axles[driver.leading_body(rig, gear)]
+  centered = maneuvers.parking_spot(rig, gear, slot) - leader.at
+  spare = room_in(slot, rig, rig.straight_pose(Axle(centered, heading)))
+  if spare.x < 0.0 or spare.y < 0.0 { return [] }
+
+  var roots = List<Node>()
+  for along in [0.0, -0.7, 0.7] {
+    for across in [0.0, -0.6, 0.6] {
+      at = centered + spare.times(point(along, across)).rotate(slot.axis)
+      cost = if along == 0.0 and across == 0.0 { 0.0 } else { gear_change_cost }
+      roots.push(Node { pose: rig.straight_pose(Axle(at, heading)), cost, gear })
+    }
+  }
+
+  roots
+}
+
+// Returns how far what has to be parked is from a slot's ends, and from its sides.
+pub fn room_in(slot: Shape, rig: Rig, pose: Pose) -> Point {
+  var reach = point(0.0, 0.0)
+  for body in first_parked_body(rig)..rig.body_count() {
+    for corner in rig.outline(pose, body).corners() {
+      offset = corner - slot.center
+      reach = reach.max(point(slot.axis.dot(offset), slot.axis.cross(offset)).abs())
+    }
+  }
+
+  point(slot.half_length, slot.half_width) - reach
+}
+
+// Returns up to `count` sketches by way of a slot's tree, cheapest first, no two of them alike.
+pub fn Roads.sketches(self, rig: Rig, slot: Shape, local: Tree, count: Int) -> List<Sketch> {
+  var sketches = List<Sketch>(), kinds = Set<List<(Int, Int)>>()
+  for meeting in @meetings(local).sorted_by(meeting => meeting.cost) {
+    if sketches.size == count { break }
+    near_slot = local.path_from(meeting.local)
+    kind = kind_of(near_slot)
+    if kinds.has(kind) { continue }
+    sketches.push(@sketch(rig, slot, near_slot, @tree.path_from(meeting.road)) else continue)
+    kinds.add(kind)
+  }
+
+  sketches
+}
+
+fn Roads.meetings(self, local: Tree) -> List<Meeting> {
+  var meetings = List<Meeting>()
+  for index, ours in local.nodes {
+    for road in @tree.near(ours.pose) {
+      theirs = @tree.nodes[road]
+      changes_gear = ours.parent is not none and ours.gear != theirs.gear
+      if ours.parent is none or theirs.parent is none { continue }
+      if ours.gear_changes + theirs.gear_changes + Int(changes_gear) > max_gear_changes { continue }
+      cost = ours.cost
+        + theirs.cost
+        + mismatch_cost * mismatch(ours.pose, theirs.pose)
+        + if changes_gear { gear_change_cost } else { 0.0 }
+      meetings.push(Meeting { cost, local: index, road })
+    }
+  }
+
+  meetings
+}
+
+// Being ahead or behind matters much less than being to one side, or at an angle.
+fn mismatch(ours: Pose, theirs: Pose) -> F64 {
+  var worst = 0.0
+  for body, axle in ours.axles {
+    other = theirs.axles[body]
+    offset = other.at - axle.at
+    apart = axle.facing.cross(offset).abs()
+      + 0.1 * axle.facing.dot(offset).abs()
+      + 4.0 * axle.facing.cross(other.facing).abs()
+    worst = max(worst, apart)
+  }
+
+  worst
+}
+
+// Two paths are alike if they change gear in about the same places, and end facing about the same
+// way.
+fn kind_of(path: [Node]) -> List<(Int, Int)> {
+  facing = path[0].pose.axles[0].facing
+  var kind: List<(Int, Int)> = [(floor(facing.x + 0.5), floor(facing.y + 0.5))]
+  for index in 1..path.size - 1 {
+    at = path[index].pose.axles[0].at / 6.0
+    if path[index].gear != path[index - 1].gear { kind.push((floor(at.x), floor(at.y))) }
+  }
+
+  kind
+}
+
+// Both paths run from where they meet to their roots. Returns none if they miss the gate.
+fn Roads.sketch(self, rig: Rig, slot: Shape, near_slot: [Node], road: [Node]) -> Sketch? {
+  gate = @gates[road[road.size - 1].gate_ahead else panic("a road begins outside a gate")]
+  (first, second) = if @direction is :inward { (road, near_slot) } else { (near_slot, road) }
+  var stops = List<Stop>()
+  for node in reverse first[..first.size - 1] {
+    stops.push(Stop { pose: node.pose, gear: node.gear else panic("only a root has no gear") })
+  }
+
+  for index, node in second[..second.size - 1] {
+    stops.push(Stop { pose: second[index + 1].pose, gear: node.gear else panic("as above") })
+  }
+
+  start = first[first.size - 1].pose
+  var from = start.axles[0].at, uses_gate = road[0].gate_ahead is none
+  for stop in stops {
+    uses_gate = uses_gate or gate.is_crossed(@direction, from, stop.pose.axles[0].at)
+    from = stop.pose.axles[0].at
+  }
+
+  if not uses_gate { return none }
+  var legs = legs_through(rig, start, stops)
+  if @direction is :inward and near_slot[near_slot.size - 1].cost == 0.0 {
+    edit last = legs[legs.size - 1]
+    _ = last.waypoints.pop()
+    last.parks_in = slot
+  }
+
+  Sketch { start, legs, gate }
+}
+
+fn legs_through(rig: Rig, start: Pose, stops: [Stop]) -> List<Leg> {
+  var legs = List<Leg>(), from = copy start
+  for run in stops.chunks_by(stop => stop.gear) {
+    gear = run[0].gear
+    leader = driver.leading_body(rig, gear)
+    var path: List<Point> = [from.axles[leader].at]
+    for stop in run {
+      // Where the trees meet, a stop may be behind the one before.
+      axle = stop.pose.axles[leader]
+      if path.size > 1 and gear.sign * axle.facing.dot(axle.at - path[path.size - 1]) < 0.3 {
+        _ = path.pop()
+      }
+
+      path.push(axle.at)
+    }
+
+    legs.push(Leg { gear, corner_radius: default_corner_radius, waypoints: corners_of(path) })
+    from = run[run.size - 1].pose
+  }
+
+  legs
+}
+
+// Returns the points after the first at which a path has to bend, by Douglas and Peucker's method.
+fn corners_of(path: [Point]) -> List<Point> {
+  end = path[path.size - 1]
+  chord = Shape.segment(path[0], end)
+  farthest = path.find_max_by(spot => chord.distance_to(spot)) else panic("a path has an end")
+  if chord.distance_to(path[farthest]) <= sketch_tolerance { return [end] }
+  corners_of(path[..farthest + 1]) + corners_of(path[farthest..])
+}
