@@ -72,6 +72,16 @@ pub fn Course.progress_of(self, spot: Point, from: F64, reach: F64) -> F64 {
   nearest
 }
 
+// Returns how far two courses are the same.
+pub fn Course.shared_length(self, other: Course) -> F64 {
+  for index, piece in @pieces {
+    theirs = other.pieces.get(index) else break
+    if piece != theirs { return min(piece.start, theirs.start) }
+  }
+
+  min(@length, other.length)
+}
+
 // Returns the distance to a spot from the place that's this far along.
 pub fn Course.distance_to(self, spot: Point, along: F64) -> F64 {
   (spot - @station(along).at).length()

@@ -22,39 +22,68 @@ const settling_ratio = 2.75
 
 pub type Lost = doubles_back | strays
 
+// How one leg is followed.
+pub type Pursuit {
+  gear: Gear,
+  leader: Int,
+  pub readonly course: Course,
+  pub readonly lookahead: F64,
+  pub readonly rates: List<F64>,
+}
+
 // Drives from the end of the track through the waypoints, and stops level with the last one. If it
 // fails, the track keeps the steps that were taken.
 pub fn follow(edit track: Track, gear: Gear, waypoints: [Point], corner_radius: F64) {
-  leader = leading_body(track.rig, gear)
-  var points: List<Point> = [track.end().axles[leader].at]
+  pursuit = Pursuit(track.rig, track.end(), gear, waypoints, corner_radius)
+  length = pursuit.course.length
+  var progress = 0.0, rolled = 0.0
+  while progress < length {
+    curvature = pursuit.curvature(track.rig, track.end(), progress)
+    rolled += track.advance(gear, curvature, max(length - progress, min_step))
+    progress = pursuit.progress(track.end(), progress, rolled)
+  }
+}
+
+pub fn Pursuit.new(
+  rig: Rig,
+  start: Pose,
+  gear: Gear,
+  waypoints: [Point],
+  corner_radius: F64,
+) -> Pursuit {
+  leader = leading_body(rig, gear)
+  var points: List<Point> = [start.axles[leader].at]
   points.extend(waypoints)
   course = Course.through(points, corner_radius) else fail Lost.doubles_back
 
-  lookahead = lookahead_for(track.rig, gear)
   rates: List<F64> = match gear {
     :forward => []
-    :reverse => hitch_rates(track.rig) else fail Lost.strays
+    :reverse => hitch_rates(rig) else fail Lost.strays
   }
 
-  var progress = 0.0, rolled = 0.0
-  while progress < course.length {
-    axle = track.end().axles[leader]
-    aim = course.station(progress + lookahead).at - axle.at
-    if gear.sign * axle.facing.dot(aim) <= 0.0 { fail Lost.doubles_back }
+  Pursuit { gear, leader, course, lookahead: lookahead_for(rig, gear), rates }
+}
 
-    arc = 2.0 * axle.facing.cross(aim) / aim.length_squared()
-    curvature = match gear {
-      :forward => arc
-      :reverse => backing_curvature(track.rig, track.end(), arc, rates)
-    }
+// Returns the arc that the tractor should take next.
+pub fn Pursuit.curvature(self, rig: Rig, pose: Pose, progress: F64) -> F64 {
+  axle = pose.axles[@leader]
+  aim = @course.station(progress + @lookahead).at - axle.at
+  if @gear.sign * axle.facing.dot(aim) <= 0.0 { fail Lost.doubles_back }
 
-    rolled += track.advance(gear, curvature, max(course.length - progress, min_step))
-
-    spot = track.end().axles[leader].at
-    progress = course.progress_of(spot, progress, lookahead)
-    stray = course.distance_to(spot, progress)
-    if stray > max_stray or rolled > max_detour * course.length { fail Lost.strays }
+  arc = 2.0 * axle.facing.cross(aim) / aim.length_squared()
+  match @gear {
+    :forward => arc
+    :reverse => backing_curvature(rig, pose, arc, @rates)
   }
+}
+
+// Returns how far along the course a rig is after a step, when its tractor has rolled this far.
+pub fn Pursuit.progress(self, pose: Pose, before: F64, rolled: F64) -> F64 {
+  spot = pose.axles[@leader].at
+  progress = @course.progress_of(spot, before, @lookahead)
+  stray = @course.distance_to(spot, progress)
+  if stray > max_stray or rolled > max_detour * @course.length { fail Lost.strays }
+  progress
 }
 
 // Returns the body whose axle follows the waypoints.

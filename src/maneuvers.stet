@@ -4,7 +4,7 @@ import ./driver { Lost }
 import ./gates { Direction, Gate, are_used, keeps_to_gates }
 import ./geometry { Point, Shape }
 import ./pairs { Hit, is_first_hit, keeps_apart, keeps_apart_before }
-import ./plans { Obstacle, Route }
+import ./plans { Leg, Obstacle, Route }
 import ./rigs { Axle, Pose, Rig }
 import ./tracks { Gear, Overrun, Track }
 
@@ -227,9 +227,7 @@ fn drive(edit track: Track, route: Route) -> Failure? {
   }
 
   for leg in route.legs {
-    var waypoints = copy leg.waypoints
-    if leg.parks_in is some(slot) { waypoints.push(parking_spot(track.rig, leg.gear, slot)) }
-
+    waypoints = waypoints_of(track.rig, leg)
     driver.follow(edit track, leg.gear, waypoints, leg.corner_radius) catch e {
       fault: Fault = match e {
         Overrun(overrun) => :overrun(overrun)
@@ -241,6 +239,12 @@ fn drive(edit track: Track, route: Route) -> Failure? {
   }
 
   none
+}
+
+pub fn waypoints_of(rig: Rig, leg: Leg) -> List<Point> {
+  var waypoints = copy leg.waypoints
+  if leg.parks_in is some(slot) { waypoints.push(parking_spot(rig, leg.gear, slot)) }
+  waypoints
 }
 
 // Returns where the leading axle stops, for a rig that comes in by the mouth to be centered.
