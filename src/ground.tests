@@ -1,5 +1,4 @@
 import random
-import ./rigs { Axle }
 import ./samples { at_origin, between, double, driven_track, random_obstacle, semi }
 
 test "the room is the least gap to any obstacle, less the margin and 2 cm" (seed: u64) {

@@ -1,0 +1,170 @@
+// Turns a sketch into a route that passes. The driver cuts corners and lags, so the waypoints are
+// nudged at random near each fault, and a nudge is kept if the rehearsal goes better.
+import random
+import ./geometry { Point, point }
+import ./plans { Leg }
+import ./rehearsals { Limits, Moment, Rehearsal, Stage }
+import ./sketches { Sketch }
+
+// Mending stops once there are this many meters to spare.
+const enough_room = 0.05
+
+// A rehearsal isn't exact, so one that's short of room by less than this gets a real trial.
+const doubt = 0.02
+
+// Faults are mended a stretch at a time, and each stretch is this many meters long.
+const stretch = 60.0
+
+// A stretch is given up if this many nudges take less than a tenth off its penalty.
+const patience = 150
+
+// Moves a run of a leg's waypoints, and scales its corner radius.
+data Nudge { leg: Int, first: Int, last: Int, shift: Point, radius_growth: F64 }
+
+// Returns the first answer that `judge` gives for a mended sketch. If it gives none, the rehearsal
+// missed something, so mending goes on in shorter steps.
+pub fn fit<T: Owned>(
+  take stage: Stage,
+  take sketch: Sketch,
+  edit budget: Int,
+  judge: fn(Sketch) -> T?,
+) -> T? {
+  var rng = random.new(1)
+  for edit leg in sketch.legs { leg.waypoints = leg.waypoints.map(to_centimeters) }
+  for pace in [1.0, 0.4, 0.15] {
+    stage.pace = pace
+    var rehearsal = try mend(stage, sketch, edit rng, edit budget)
+    thin(stage, edit rehearsal, edit budget)
+    sketch = rehearsal.sketch
+    if judge(sketch) is some(answer) { return answer }
+  }
+
+  none
+}
+
+fn mend(stage: Stage, sketch: Sketch, edit rng: random.Rng, edit budget: Int) -> Rehearsal? {
+  var whole = try stage.rehearse(sketch, Limits {}, edit budget), mended = 0.0
+  while faults_in(whole, mended).first() is some(fault) {
+    horizon = whole.moments[fault].rolled + stretch
+    var part = try stage.rehearse(whole.sketch, Limits { horizon }, edit budget)
+    improve(stage, edit part, mended, horizon, edit rng, edit budget)
+    mended = horizon - stretch / 4.0
+    if part.moments.any(moment => moment.rolled < mended and moment.room < -doubt) { return none }
+    whole = try stage.rehearse(part.sketch, Limits {}, edit budget)
+  }
+
+  whole
+}
+
+// Returns the moments that are short of room, once the rig has rolled this far.
+fn faults_in(rehearsal: Rehearsal, from: F64) -> List<Int> {
+  var faults = List<Int>()
+  for index, moment in rehearsal.moments {
+    if moment.room < enough_room and moment.rolled >= from { faults.push(index) }
+  }
+
+  faults
+}
+
+fn improve(
+  stage: Stage,
+  edit rehearsal: Rehearsal,
+  from: F64,
+  horizon: F64,
+  edit rng: random.Rng,
+  edit budget: Int,
+) {
+  base = rehearsal.moments.last_where(moment => moment.rolled < from)?.penalty else 0.0
+  loop {
+    before = rehearsal.end().penalty - base
+    for _ in 0..patience {
+      if budget <= 0 { return }
+      fault = rng.choice(faults_in(rehearsal, from)) else return
+      nudge = random_nudge(rehearsal, fault, edit rng)
+      if not pursue(stage, edit rehearsal, nudge, horizon, edit budget) {
+        _ = pursue(stage, edit rehearsal, nudge.times(-1.0), horizon, edit budget)
+      }
+    }
+
+    if rehearsal.end().penalty - base > 0.9 * before { return }
+  }
+}
+
+// Repeats a nudge, harder each time, for as long as it helps. Says whether it did.
+fn pursue(
+  stage: Stage,
+  edit rehearsal: Rehearsal,
+  take nudge: Nudge,
+  horizon: F64,
+  edit budget: Int,
+) -> Bool {
+  var has_helped = false
+  while nudge.leg <= rehearsal.end().leg {
+    limits = Limits { horizon, penalty: rehearsal.end().penalty * 0.9999 - 1e-9 }
+    leg = nudge.applied_to(rehearsal.sketch.legs[nudge.leg])
+    if not rehearsal.change(stage, nudge.leg, leg, limits, edit budget) { break }
+    has_helped = true
+    nudge = nudge.times(1.5)
+  }
+
+  has_helped
+}
+
+// Picks waypoints that the rig was steering by at a fault, or shortly before it.
+fn random_nudge(rehearsal: Rehearsal, fault: Int, edit rng: random.Rng) -> Nudge {
+  moments = rehearsal.moments
+  rolled = moments[fault].rolled - 5.0 + 15.0 * rng.normal()
+  moment = moments[min(moments.partition_point(it => it.rolled < rolled), moments.size - 1)]
+  leg = rehearsal.sketch.legs[moment.leg]
+  at = moment.pose.axles[if leg.gear is :forward { 0 } else { moment.pose.axles.size - 1 }].at
+  size = min(0.1 - moments[fault].room, 1.0) * (1.2 * rng.normal()).exp()
+  nearest = leg.waypoints.find_min_by(waypoint => (waypoint - at).length_squared())
+  if nearest is none or rng.chance(0.1) {
+    return Nudge {
+      leg: moment.leg,
+      first: 0,
+      last: 0,
+      shift: point(0.0, 0.0),
+      radius_growth: 0.3 * rng.normal(),
+    }
+  }
+
+  center = nearest else 0
+  spread = if rng.chance(0.5) { 1 } else { 4 }
+  Nudge {
+    leg: moment.leg,
+    first: max(center - rng.below(spread), 0),
+    last: min(center + rng.below(spread), leg.waypoints.size - 1) + 1,
+    shift: point(rng.normal(), rng.normal()) * size,
+    radius_growth: 0.0,
+  }
+}
+
+fn Nudge.times(self, factor: F64) -> Nudge {
+  Nudge { ..self, shift: @shift * factor, radius_growth: @radius_growth * factor }
+}
+
+fn Nudge.applied_to(self, take leg: Leg) -> Leg {
+  for edit waypoint in leg.waypoints[@first..@last] { waypoint = to_centimeters(waypoint + @shift) }
+  leg.corner_radius = (leg.corner_radius * @radius_growth.exp()).clamp(2.0, 60.0).round_to(1)
+  leg
+}
+
+// Takes out each waypoint that the rig does as well without, so that a driver has fewer to follow.
+fn thin(stage: Stage, edit rehearsal: Rehearsal, edit budget: Int) {
+  room = min(rehearsal.least_room(), enough_room)
+  for index in 0..rehearsal.sketch.legs.size {
+    var at = 0
+    while at + 1
+        < rehearsal.sketch.legs[index].waypoints.size
+          + Int(rehearsal.sketch.legs[index].parks_in is not none) {
+      var leg = copy rehearsal.sketch.legs[index]
+      _ = leg.waypoints.remove(at)
+      limits = Limits { penalty: rehearsal.end().penalty + 0.005, room }
+      if not rehearsal.change(stage, index, leg, limits, edit budget) { at += 1 }
+    }
+  }
+}
+
+// Adding zero turns -0.0 into 0.0.
+pub fn to_centimeters(spot: Point) -> Point { spot.map(meters => meters.round_to(2) + 0.0) }
