@@ -2,7 +2,7 @@
 import ./geometry { Point, Shape, point }
 import ./maneuvers { Maneuver }
 import ./plans { Kind, Plan, Route }
-import ./survey { Verdict }
+import ./survey { Verdict, Visit }
 import ./tracks { stride_mm }
 
 // A character is about twice as tall as it's wide.
@@ -40,6 +40,13 @@ pub fn Drawing.add(edit self, maneuver: Maneuver) {
   steps_apart = whole((@cell_width * 500.0 / F64(stride_mm)).ceil())
   for step in 0..last_step by steps_apart { @sweep(track.rig.outlines(track.pose(step))) }
   @sweep(track.rig.outlines(track.pose(last_step)))
+}
+
+pub fn Drawing.add_visits(edit self, visits: [Visit]) {
+  for visit in visits {
+    @add(visit.entry)
+    for exit in visit.exits { @add(exit) }
+  }
 }
 
 // Draws the yard over the swept ground, and returns the picture.

@@ -94,11 +94,11 @@ fn improve(
 fn pursue(
   stage: Stage,
   edit rehearsal: Rehearsal,
-  take nudge: Nudge,
+  first: Nudge,
   horizon: F64,
   edit budget: Int,
 ) -> Bool {
-  var has_helped = false
+  var nudge = first, has_helped = false
   while nudge.leg <= rehearsal.end().leg {
     limits = Limits { horizon, penalty: rehearsal.end().penalty * 0.9999 - 1e-9 }
     leg = nudge.applied_to(rehearsal.sketch.legs[nudge.leg])

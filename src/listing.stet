@@ -3,7 +3,7 @@ import unicode
 import ./clearance { Millimeters }
 import ./maneuvers { Clearance, Fault, Maneuver, listed_range_mm }
 import ./rigs { Rig }
-import ./survey { Visit }
+import ./survey { Check, Visit }
 
 pub type Listing { margin: Millimeters, rows: List<List<Text>> = [] }
 
@@ -11,12 +11,26 @@ pub fn Listing.new(margin: Millimeters) -> Listing { Listing { margin } }
 
 pub fn Listing.add_through_route(edit self, maneuver: Maneuver) { @add("-", "route", maneuver) }
 
-pub fn Listing.add_visit(edit self, slot: Str, visit: Visit) {
+pub fn Listing.add_slot(edit self, slot: Str, check: Check) {
+  for visit in check.drawn {
+    @add_visit(slot, visit)
+    if visit.entry.has_passed() and visit.exits.is_empty() {
+      @rows.push([slot, "exit", "", "", "FAILED: the plan gives no exit"])
+    }
+  }
+
+  found = check.found else return
+  for visit in found { @add_visit(slot, visit) }
+  match check.verdict {
+    :trapped => @rows.push([slot, "exit", "", "", "no exit found"])
+    :unreachable => @rows.push([slot, "entry", "", "", "no entry found"])
+    :usable | :untried => {}
+  }
+}
+
+fn Listing.add_visit(edit self, slot: Str, visit: Visit) {
   @add(slot, "entry", visit.entry)
   for exit in visit.exits { @add(slot, "exit", exit) }
-  if visit.entry.has_passed() and visit.exits.is_empty() {
-    @rows.push([slot, "exit", "", "", "FAILED: the plan gives no exit"])
-  }
 }
 
 pub fn Listing.text(self) -> Text {

@@ -2,6 +2,7 @@
 import cli
 import io
 import system
+import ./gates { Direction }
 import ./parser
 import ./plans { Plan }
 import ./report
@@ -13,6 +14,7 @@ data Options {
   plan: cli.File?,       // the yard plan, or standard input if there's none
   rig: Text?,            // check only this rig
   slot: Text?,           // check only this slot
+  find: Bool,            // search for ways from the gates to the slots, and back out
   summary: Bool,         // print only the last section, with each slot's verdict
   width: Columns = 100,  // draw the yard about this many characters wide
 }
@@ -26,7 +28,7 @@ fn run(options: Options) {
     fail Failure { exit_code: 2, message: "{e}" }
   }
 
-  plan = parser.parse(input) catch mistake {
+  var plan = parser.parse(input) catch mistake {
     fail Failure { exit_code: 1, message: "line {mistake.line}: {mistake.message}" }
   }
 
@@ -34,6 +36,7 @@ fn run(options: Options) {
     fail Failure { exit_code: 1, message: "the plan has no rig" }
   }
 
+  if options.find { ask_for_search(edit plan) }
   written = report.write(narrowed(plan, options), options.width)
   text = if options.summary { written.summary } else { written.text() }
   io.with_stdout(print => print(text)) catch e {
@@ -41,11 +44,20 @@ fn run(options: Options) {
   }
 }
 
+fn ask_for_search(edit plan: Plan) {
+  if not Direction.all.all(direction => plan.gates.any(gate => gate.allows(direction))) {
+    fail Failure { exit_code: 2, message: "--find needs a plan with a gate in and a gate out" }
+  }
+
+  for _, edit slot in plan.slots { slot.is_searched = true }
+}
+
 fn narrowed(take plan: Plan, options: Options) -> Plan {
   // No option takes anything out of the yard, or changes its margin.
   claim if succeeds {
     result.margin == old plan.margin
       and identical(result.obstacles, old plan.obstacles)
+      and identical(result.gates, old plan.gates)
       and every name, slot in old plan.slots {
         result.slots.get(name) is some(kept) and identical(kept.shape, slot.shape)
       }

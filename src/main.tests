@@ -333,3 +333,12 @@ test "--summary prints just the last section" with scenarios {
       """
   })
 }
+
+test "--find needs a gate in and a gate out" with scenarios {
+  gate = "gate west at -40,20 heading east width 12"
+  input = yard + each("", "{gate} only in", "{gate} only out")
+  with_tool(() => {
+    expect run_command("--find", input: input)
+      == refusal(2, "--find needs a plan with a gate in and a gate out")
+  })
+}

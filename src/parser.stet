@@ -29,6 +29,15 @@ pub fn parse(input: [u8]) -> Plan {
   draft.plan
 }
 
+// Reads entries and exits as they would be read in a plan that has this slot.
+pub fn parse_routes(input: [u8], name: Str, shape: Shape) -> Slot {
+  var draft = Draft {}
+  draft.slots_by_name[name] = [name]
+  draft.plan.slots[name] = Slot { shape }
+  for block in blocks_of(input) { draft.add(block) }
+  draft.plan.slots.values()[0]
+}
+
 fn blocks_of(input: [u8]) -> List<Block> {
   var blocks = List<Block>()
   for statement in statements.split(input) {

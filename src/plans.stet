@@ -27,7 +27,16 @@ pub data Route { name: Text, legs: List<Leg> }
 pub data Trip { start: Axle, route: Route }
 
 // An exit has no start of its own, since it begins wherever an entry ended.
-pub data Slot { shape: Shape, entries: List<Trip> = [], exits: List<Route> = [] }
+pub data Slot {
+  shape: Shape,
+  entries: List<Trip> = [],
+  exits: List<Route> = [],
+  is_searched: Bool = false,
+}
+
+// What a search proposes for a slot: at most one entry and one exit, of which one may be a drawn
+// one. The lines give those that aren't.
+pub data Finding { entries: List<Trip> = [], exits: List<Route> = [], lines: Text = "" }
 
 pub data Plan {
   margin: Millimeters = 0,

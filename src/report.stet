@@ -1,8 +1,9 @@
 // Checks each rig against the plan, and puts the findings together.
 import unicode
 import ./drawing { Drawing }
+import ./finder
 import ./listing { Listing }
-import ./plans { Plan }
+import ./plans { Finding, Plan }
 import ./rigs { Rig }
 import ./survey { Verdict, verdict_on, visits_to }
 
@@ -49,22 +50,38 @@ fn check_rig(plan: Plan, rig: Rig, columns: Int) -> (Text, Map<Text, Verdict>) {
       and identical(tried, next)
   }
 
-  var maneuvers = Listing(plan.margin), ground = Drawing(plan, columns)
+  findings = finder.search(plan, rig)
+  var maneuvers = Listing(plan.margin), ground = Drawing(with_findings(plan, findings), columns)
   for trip in plan.through_routes {
     maneuver = survey.check_through_route(plan, rig, trip)
     maneuvers.add_through_route(maneuver)
     ground.add(maneuver)
   }
 
-  verdicts = survey.check_slots(plan, rig, (slot, visits) => {
-    for visit in visits {
-      maneuvers.add_visit(slot, visit)
-      ground.add(visit.entry)
-      for exit in visit.exits { ground.add(exit) }
-    }
+  verdicts = survey.check_slots(plan, rig, findings, (slot, check) => {
+    maneuvers.add_slot(slot, check)
+    ground.add_visits(check.drawn)
+    if check.found is some(visits) { ground.add_visits(visits) }
   })
 
-  ("{ground.finish(plan, verdicts)}{drawing.legend(plan)}\n\n{maneuvers.text()}", verdicts)
+  picture = "{ground.finish(plan, verdicts)}{drawing.legend(plan)}"
+  ("{picture}\n\n{maneuvers.text()}{found_lines(findings)}", verdicts)
+}
+
+// Returns the plan as it would be with the found routes pasted in.
+fn with_findings(take plan: Plan, findings: Map<Text, Finding>) -> Plan {
+  for name, edit slot in plan.slots {
+    finding = findings.get(name) else continue
+    slot.entries.extend(finding.entries)
+    slot.exits.extend(finding.exits)
+  }
+
+  plan
+}
+
+fn found_lines(findings: Map<Text, Finding>) -> Text {
+  lines = findings.map((_, finding) => finding.lines).join("")
+  if lines.is_empty() { "" } else { "\n{lines}" }
 }
 
 fn summary_rows(rig: Rig, verdicts: Map<Text, Verdict>) -> List<List<Text>> {

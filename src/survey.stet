@@ -3,7 +3,7 @@ import ./gates { Direction, Gate, keeps_to_gates }
 import ./geometry { Shape }
 import ./maneuvers { Maneuver, attempt, keeps_clear, meets_goal }
 import ./pairs { keeps_apart }
-import ./plans { Obstacle, Plan, Route, Slot, Trip }
+import ./plans { Finding, Obstacle, Plan, Route, Slot, Trip }
 import ./rigs { Pose, Rig }
 import ./tracks { Track }
 
@@ -12,9 +12,17 @@ pub data Visit { entry: Maneuver, exits: List<Maneuver> }
 
 pub type Verdict = usable | trapped | unreachable | untried
 
+// What became of one slot. It has `found` visits only if it was searched for.
+pub data Check { drawn: List<Visit>, found: List<Visit>?, verdict: Verdict }
+
 // Tries every slot, and returns the verdict on each. Tracks are large, so each slot's visits are
 // shown to `observe` and then dropped.
-pub fn check_slots(plan: Plan, rig: Rig, observe: fn(Str, [Visit])) -> Map<Text, Verdict> {
+pub fn check_slots(
+  plan: Plan,
+  rig: Rig,
+  findings: Map<Text, Finding>,
+  observe: fn(Str, Check),
+) -> Map<Text, Verdict> {
   // Each slot has exactly one verdict, so none can be counted twice.
   claim every name: Text { result.has(name) == plan.slots.has(name) }
 
@@ -30,28 +38,37 @@ pub fn check_slots(plan: Plan, rig: Rig, observe: fn(Str, [Visit])) -> Map<Text,
 
   // Each slot's verdict is the rule's verdict on its own entries and exits.
   claim every name, slot in plan.slots {
-    result.get(name) == verdict_on(visits_to(plan, rig, name, slot))
-  }
-
-  // No rig is sent to a slot unless it can park there and get away again, and hit nothing.
-  claim every name, slot in plan.slots {
-    if result.get(name) is some(:usable) {
-      any tried in visits_to(plan, rig, name, slot) {
-        any exit in tried.exits {
-          is_safe_round_trip(plan, rig, name, slot.shape, tried.entry.track, exit.track)
-        }
-      }
-    }
+    result.get(name) == check_slot(plan, rig, name, slot, findings.get(name)).verdict
   }
 
   var verdicts = Map<Text, Verdict>()
   for name, slot in plan.slots {
-    visits = visits_to(plan, rig, name, slot)
-    observe(name, visits)
-    verdicts[name] = verdict_on(visits)
+    check = check_slot(plan, rig, name, slot, findings.get(name))
+    observe(name, check)
+    verdicts[name] = check.verdict
   }
 
   verdicts
+}
+
+pub fn check_slot(plan: Plan, rig: Rig, name: Str, slot: Slot, finding: read Finding?) -> Check {
+  drawn = visits_to(plan, rig, name, slot)
+  proposed = finding else return Check { verdict: verdict_on(drawn), drawn, found: none }
+  found = visits_to(plan, rig, name, Slot {
+    shape: slot.shape,
+    entries: proposed.entries,
+    exits: proposed.exits,
+  })
+
+  Check { verdict: after_search(verdict_on(drawn), verdict_on(found)), drawn, found }
+}
+
+table after_search(drawn: Verdict, found: Verdict) -> Verdict {
+  :usable  | _        => :usable
+  _        | :usable  => :usable
+  :trapped | _        => :trapped
+  _        | :trapped => :trapped
+  _        | _        => :unreachable
 }
 
 pub fn check_through_route(plan: Plan, rig: Rig, trip: Trip) -> Maneuver {

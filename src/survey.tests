@@ -20,7 +20,7 @@ fn plan_with(entries: [Trip], exits: [Route]) -> Plan {
 }
 
 fn verdicts(plan: Plan) -> List<Verdict> {
-  check_slots(plan, semi(), (_, _) => {}).values()
+  check_slots(plan, semi(), Map(), (_, _) => {}).values()
 }
 
 test "a slot gets one verdict, and is usable only with a way in and a way out" {
@@ -101,8 +101,8 @@ test "each slot is judged by its own maneuvers, whatever became of the one befor
   }
 
   expected: Map<Text, Verdict> = Map.of_pairs([("A", first), ("B", second)])
-  found = check_slots(plan, semi(), (name, visits) => {
-    expect visits.all(tried => tried.entry.route == expected.get(name)?.name)
+  found = check_slots(plan, semi(), Map(), (name, check) => {
+    expect check.drawn.all(tried => tried.entry.route == expected.get(name)?.name)
   })
 
   expect found == expected
@@ -125,8 +125,8 @@ test "a post costs a slot just when a search of every step finds it in the margi
   plan.margin = rng.below(3) * 400
 
   var room = F64.infinity()
-  found = check_slots(plan, semi(), (_, visits) => {
-    for maneuver in visits[0].exits + [visits[0].entry] {
+  found = check_slots(plan, semi(), Map(), (_, check) => {
+    for maneuver in check.drawn[0].exits + [check.drawn[0].entry] {
       for step in 0..=maneuver.track.steps.size {
         for body, axle in maneuver.track.pose(step).axles {
           room = min(room, room_around(spot, maneuver.track.rig.body(body), axle))
