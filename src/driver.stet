@@ -56,12 +56,13 @@ pub fn Pursuit.new(
   points.extend(waypoints)
   course = Course.through(points, corner_radius) else fail Lost.doubles_back
 
+  lookahead = lookahead_for(rig, gear)
   rates: List<F64> = match gear {
     :forward => []
-    :reverse => hitch_rates(rig) else fail Lost.strays
+    :reverse => settling.rates(rig.trailers, lookahead / settling_ratio) else fail Lost.strays
   }
 
-  Pursuit { gear, leader, course, lookahead: lookahead_for(rig, gear), rates }
+  Pursuit { gear, leader, course, lookahead, rates }
 }
 
 // Returns the arc that the tractor should take next.
@@ -92,11 +93,6 @@ pub fn leading_body(rig: Rig, gear: Gear) -> Int {
     :forward => 0
     :reverse => rig.trailers.size
   }
-}
-
-// Returns how quickly each hitch is corrected in reverse, or none if the rig can't back at all.
-pub fn hitch_rates(rig: Rig) -> List<F64>? {
-  settling.rates(rig.trailers, lookahead_for(rig, :reverse) / settling_ratio)
 }
 
 fn lookahead_for(rig: Rig, gear: Gear) -> F64 {

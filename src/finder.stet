@@ -1,7 +1,6 @@
 // Searches for a way from a gate into each slot, and back out. It only proposes routes, which are
 // then tried as drawn ones are.
-import parallel
-import ./fitting { fit, to_centimeters }
+import ./fitting { fit, most_promising, to_centimeters }
 import ./gates { Direction }
 import ./geometry { Point, Shape }
 import ./ground { Ground }
@@ -12,123 +11,180 @@ import ./rigs { Axle, Pose, Rig }
 import ./sketches { Roads, Sketch, parked }
 import ./survey { obstacles_for, try_entry, try_exit, verdict_on, visits_to }
 import ./tracks { Gear }
-import ./trees { Node, Time, Tree }
+import ./trees { Node, Time, Tree, max_gear_changes }
 
-// How hard to look: the grain and size of a slot's tree, how many sketches to try, and how many
-// steps of rehearsal they share. Work is counted and not timed, so that a report never varies.
-data Effort { grain: F64, nodes: Int, sketches: Int, steps: Int }
+// How hard to look for one route. Work is counted and not timed, so that a report never varies.
+data Effort {
+  nodes: Int,      // the size of the slot's tree
+  grain: F64,      // how fine that tree is
+  rehearsed: Int,  // how many of its sketches are rehearsed
+  fitted: Int,     // how many of those are then mended
+  steps: Int,      // how many steps of rehearsal each may take
+}
 
-const efforts = [
-  Effort { grain: 0.5, nodes: 4000, sketches: 3, steps: 200_000 },
-  Effort { grain: 0.5, nodes: 25_000, sketches: 8, steps: 600_000 },
+const quick = Effort { nodes: 4000, grain: 0.5, rehearsed: 30, fitted: 2, steps: 60_000 }
+const wide = Effort { nodes: 15_000, grain: 0.5, rehearsed: 80, fitted: 5, steps: 80_000 }
+const fine = Effort { nodes: 25_000, grain: 0.3, rehearsed: 150, fitted: 6, steps: 100_000 }
+
+// In each round the roads grow to a size, and the slots that aren't done yet are tried again.
+const rounds: List<(Int, List<Effort>)> = [
+  (40_000, [quick]),
+  (250_000, [quick, wide]),
+  (1_000_000, [quick, fine]),
 ]
 
 // The search for one slot. It knows nothing of any other slot's, so `--slot` can't change it.
-type Search { plan: read Plan, rig: read Rig, roads: [Roads], name: Str, slot: read Slot }
+type Search {
+  plan: read Plan,
+  rig: read Rig,
+  roads: [Roads],
+  effort: Effort,
+  name: Str,
+  slot: read Slot,
+}
 
-// A route that passed, the plan lines for it, and where it left the rig.
-data Way<T> { route: T, lines: Text, end: Pose }
+// A found entry, its plan lines, and where it leaves the rig.
+data WayIn { trip: Trip, lines: Text, end: Pose }
+
+data WayOut { route: Route, lines: Text }
+
+// What has been found for a slot so far. It has at most one way in that parks in each gear.
+data Progress { name: Text, ways_in: List<WayIn> = [], finding: Finding = Finding {} }
 
 // Searches for each slot that asks for it, unless its drawn routes make it usable.
 pub fn search(plan: Plan, rig: Rig) -> Map<Text, Finding> {
-  wanted = plan.slots.filter_map((name, slot) => {
+  var wanted = List<Progress>()
+  for name, slot in plan.slots {
     if slot.is_searched and verdict_on(visits_to(plan, rig, name, slot)) is not :usable {
-      (copy name, copy slot)
-    } else {
-      none
+      wanted.push(Progress { name })
     }
-  })
+  }
 
-  if wanted.is_empty() { return Map() }
-  roads = parallel.map(
-    Direction.all,
-    direction => Roads(ground_for(plan, rig, none, direction), plan.gates, direction),
-  )
-  Map.of_pairs(
-    parallel.map(
-      wanted,
-      ((name, slot)) => (copy name, Search { plan, rig, roads, name, slot }.finding()),
-    )
-  )
+  if not wanted.is_empty() { advance_all(plan, rig, edit wanted) }
+  Map.of(wanted, progress => (progress.name, progress.finding))
 }
+
+fn advance_all(plan: Plan, rig: Rig, edit wanted: [Progress]) {
+  slots = plan.slots.map((_, slot) => slot.shape)
+  var roads = Direction.all.map(
+    direction => Roads(ground_for(plan, rig, none, direction), plan.gates, direction, slots)
+  )
+  for (road_nodes, efforts) in rounds {
+    if wanted.all(progress => progress.is_done()) { return }
+    roads.parallel_each((_, edit road) => road.grow(scaled_for(rig, road_nodes)))
+    wanted.parallel_each((_, edit progress) => {
+      name = copy progress.name
+      slot = plan.slots.get(name) else panic("it's one of the plan's")
+      for effort in efforts {
+        if progress.is_done() { break }
+        Search { plan, rig, roads, effort, name, slot }.advance(edit progress)
+      }
+    })
+  }
+}
+
+fn Progress.is_done(self) -> Bool { not @finding.exits.is_empty() }
+
+// Work takes time and memory for each body, so a longer rig gets less of it.
+fn scaled_for(rig: Rig, work: Int) -> Int { work * 2 / max(rig.body_count(), 2) }
 
 fn ground_for(plan: Plan, rig: Rig, slot: Str?, direction: Direction) -> Ground {
   Ground(rig, obstacles_for(plan, slot, direction).map(obstacle => obstacle.shape), plan.margin)
 }
 
-fn Search.finding(self) -> Finding {
-  var trapped = Finding {}, dead_ends = List<Pose>()
-
+fn Search.advance(self, edit progress: Progress) {
   // If the rig can't get out after parking in one gear, it may after the other.
-  var gears: List<Gear> = Gear.all
-  while @way_in(gears) is some(entry) {
-    finding = Finding { entries: [entry.route], lines: entry.lines }
-    if @way_out(entry.end) is some(exit) {
-      return Finding { ..finding, exits: [exit.route], lines: entry.lines + exit.lines }
+  for index in 0..Gear.all.size {
+    if index == progress.ways_in.size {
+      if index > 0 and not @roads_for(:outward).comes_near(@slot.shape) { break }
+      gears = Gear.all.filter(gear => progress.ways_in.all(way => way.parking_gear() != gear))
+      progress.ways_in.push(@way_in(gears) else break)
     }
 
-    if @slot.exits.first_where(route => @leaves(entry.end, route)) is some(drawn) {
-      return Finding { ..finding, exits: [drawn] }
-    }
-
-    if trapped.entries.is_empty() { trapped = finding }
-    dead_ends.push(entry.end)
-    legs = entry.route.route.legs
-    gears.retain(gear => gear != legs[legs.size - 1].gear)
+    finding = @finding_after(progress.ways_in[index])
+    if index == 0 or not finding.exits.is_empty() { progress.finding = finding }
+    if progress.is_done() { return }
   }
 
-  for drawn in @slot.entries {
-    end = @enters(drawn) else continue
-    if dead_ends.any(other => (other.axles[0].at - end.axles[0].at).length() < 0.1) { continue }
+  // A drawn entry may reach a place that no found one does.
+  var dead_ends = progress.ways_in.map(way => way.end.axles[0].at)
+  for trip in @slot.entries {
+    end = @end_of(trip) else continue
+    if dead_ends.any(spot => (spot - end.axles[0].at).length() < 0.1) { continue }
     if @way_out(end) is some(exit) {
-      return Finding { entries: [drawn], exits: [exit.route], lines: exit.lines }
+      progress.finding = Finding { entries: [trip], exits: [exit.route], lines: exit.lines }
+      return
     }
 
-    dead_ends.push(end)
+    dead_ends.push(end.axles[0].at)
   }
-
-  trapped
 }
 
-fn Search.way_in(self, gears: [Gear]) -> Way<Trip>? {
-  roots = gears.flat_map(gear => parked(@rig, @slot.shape, gear))
+// Adds a found exit to a found entry, or else a drawn one, if any passes.
+fn Search.finding_after(self, entry: WayIn) -> Finding {
+  var finding = Finding { entries: [entry.trip], lines: entry.lines }
+  if @way_out(entry.end) is some(exit) {
+    finding.exits.push(exit.route)
+    finding.lines += exit.lines
+  } else if @slot.exits.first_where(route => @leaves(entry.end, route)) is some(drawn) {
+    finding.exits.push(drawn)
+  }
+
+  finding
+}
+
+fn WayIn.parking_gear(self) -> Gear { @trip.route.legs[@trip.route.legs.size - 1].gear }
+
+fn Search.roads_for(self, direction: Direction) -> read Roads { @roads[Int(direction)] }
+
+fn Search.way_in(self, gears: [Gear]) -> WayIn? {
+  roots = gears.map(gear => parked(@rig, @slot.shape, gear))
   @way(:inward, roots, sketch => {
-    start = sketch.start.axles[0]
-    from = "from {spell(to_centimeters(start.at))} heading {start.heading.to_degrees().round_to(9) + 0.0}"
-    lines = "entry found-{@rig.name} for {@name} {from}\n{spell_legs(sketch.legs)}"
+    head = "entry found-{@rig.name} for {@name} {spell_start(sketch.start.axles[0])}"
+    lines = "{head}\n{spell_legs(sketch.legs)}"
     trip = (try @read(lines)).entries[0]
-    Way { end: try @enters(trip), route: trip, lines }
+    WayIn { end: try @end_of(trip), trip, lines }
   })
 }
 
-fn Search.way_out(self, start: Pose) -> Way<Route>? {
-  @way(:outward, [Node { pose: start }], sketch => {
+fn Search.way_out(self, start: Pose) -> WayOut? {
+  @way(:outward, [[Node { pose: start }]], sketch => {
     lines = "exit found-{@rig.name} for {@name}\n{spell_legs(sketch.legs)}"
     route = (try @read(lines)).exits[0]
-    if @leaves(start, route) { Way { end: start, route, lines } } else { none }
+    if @leaves(start, route) { WayOut { route, lines } } else { none }
   })
 }
 
-fn Search.way<T: Owned>(self, direction: Direction, roots: [Node], judge: fn(Sketch) -> T?) -> T? {
+// Each list of roots gets a tree of its own, so that one kind of route can't crowd out another.
+fn Search.way<T: Owned>(
+  self,
+  direction: Direction,
+  roots: [List<Node>],
+  judge: fn(Sketch) -> T?,
+) -> T? {
+  roads = @roads_for(direction)
+  if not roads.comes_near(@slot.shape) { return none }
+
   ground = ground_for(@plan, @rig, @name, direction)
   stage = Stage { ground, slot: @slot.shape, direction, pace: 1.0 }
   time: Time = if direction is :inward { :backward } else { :onward }
-  var tried = List<Sketch>()
-  for effort in efforts {
-    var tree = Tree(ground, time, effort.grain, roots, []), budget = effort.steps
-    tree.grow(ground, effort.nodes)
-    for sketch in @roads[Int(direction)].sketches(@rig, @slot.shape, tree, effort.sketches) {
-      if budget <= 0 or tried.has(sketch) { continue }
-      if fit(stage, sketch, edit budget, judge) is some(way) { return way }
-      tried.push(sketch)
-    }
+  var sketches = List<Sketch>()
+  for poses in roots {
+    var tree = Tree(ground, time, @effort.grain, poses, [])
+    tree.grow(ground, scaled_for(@rig, @effort.nodes))
+    candidates = roads.sketches(@slot.shape, tree, @effort.rehearsed)
+    sketches.append(most_promising(stage, candidates, @effort.fitted))
+  }
+
+  for sketch in sketches.sorted_by(sketch => sketch.cost) {
+    if fit(stage, sketch, scaled_for(@rig, @effort.steps), judge) is some(way) { return way }
   }
 
   none
 }
 
 // Returns where an entry leaves the rig, if it passes.
-fn Search.enters(self, trip: Trip) -> Pose? {
+fn Search.end_of(self, trip: Trip) -> Pose? {
   entry = try_entry(@plan, @rig, @name, @slot.shape, trip)
   if entry.has_passed() { entry.track.end() } else { none }
 }
@@ -143,7 +199,13 @@ fn Search.read(self, lines: Str) -> Slot? {
   parser.parse_routes(lines, @name, @slot.shape) catch _ { none }
 }
 
+fn spell_start(start: Axle) -> Text {
+  "from {spell(to_centimeters(start.at))} heading {start.heading.to_degrees().round_to(9) + 0.0}"
+}
+
 fn spell_legs(legs: [Leg]) -> Text {
+  require legs.size <= max_gear_changes + 1
+
   var lines = ""
   for leg in legs {
     var words: List<Text> = [leg.gear.name]

@@ -3,7 +3,7 @@
 import random
 import ./geometry { Point, point }
 import ./plans { Leg }
-import ./rehearsals { Limits, Moment, Rehearsal, Stage }
+import ./rehearsals { Limits, Rehearsal, Stage }
 import ./sketches { Sketch }
 
 // Mending stops once there are this many meters to spare.
@@ -18,25 +18,53 @@ const stretch = 60.0
 // A stretch is given up if this many nudges take less than a tenth off its penalty.
 const patience = 150
 
+// A sketch whose penalty is 1 is as promising as a faultless one that's this many meters longer.
+const fault_cost = 10.0
+
 // Moves a run of a leg's waypoints, and scales its corner radius.
-data Nudge { leg: Int, first: Int, last: Int, shift: Point, radius_growth: F64 }
+data Nudge {
+  leg: Int,
+  first: Int = 0,
+  end: Int = 0,
+  shift: Point = point(0.0, 0.0),
+  radius_growth: F64 = 0.0,
+}
+
+// Rehearses the sketches, charges each for its faults, and returns the cheapest few. Only two may
+// have the same number of legs, so that a pull-up is tried even if one reverse very nearly does.
+pub fn most_promising(stage: Stage, sketches: [Sketch], count: Int) -> List<Sketch> {
+  var kept = List<Sketch>(), steps = 0
+  for sketch in sketches {
+    rehearsal = stage.rehearse(sketch, Limits {}, edit steps) else continue
+    kept.push(Sketch { ..sketch, cost: sketch.cost + fault_cost * rehearsal.end().penalty.sqrt() })
+  }
+
+  var best = List<Sketch>()
+  for sketch in kept.sorted_by(sketch => sketch.cost) {
+    if best.size < count and best.count(other => other.legs.size == sketch.legs.size) < 2 {
+      best.push(sketch)
+    }
+  }
+
+  best
+}
 
 // Returns the first answer that `judge` gives for a mended sketch. If it gives none, the rehearsal
 // missed something, so mending goes on in shorter steps.
 pub fn fit<T: Owned>(
   take stage: Stage,
   take sketch: Sketch,
-  edit budget: Int,
+  max_steps: Int,
   judge: fn(Sketch) -> T?,
 ) -> T? {
-  var rng = random.new(1)
+  var rng = random.new(1), budget = max_steps
   for edit leg in sketch.legs { leg.waypoints = leg.waypoints.map(to_centimeters) }
   for pace in [1.0, 0.4, 0.15] {
     stage.pace = pace
     var rehearsal = try mend(stage, sketch, edit rng, edit budget)
-    thin(stage, edit rehearsal, edit budget)
     sketch = rehearsal.sketch
-    if judge(sketch) is some(answer) { return answer }
+    thin(stage, edit rehearsal, edit budget)
+    if (judge(rehearsal.sketch) else judge(sketch)) is some(answer) { return answer }
   }
 
   none
@@ -110,7 +138,8 @@ fn pursue(
   has_helped
 }
 
-// Picks waypoints that the rig was steering by at a fault, or shortly before it.
+// Picks waypoints that the rig was steering by at a fault, or shortly before it. Now and then
+// it picks the radius instead.
 fn random_nudge(rehearsal: Rehearsal, fault: Int, edit rng: random.Rng) -> Nudge {
   moments = rehearsal.moments
   rolled = moments[fault].rolled - 5.0 + 15.0 * rng.normal()
@@ -119,24 +148,14 @@ fn random_nudge(rehearsal: Rehearsal, fault: Int, edit rng: random.Rng) -> Nudge
   at = moment.pose.axles[if leg.gear is :forward { 0 } else { moment.pose.axles.size - 1 }].at
   size = min(0.1 - moments[fault].room, 1.0) * (1.2 * rng.normal()).exp()
   nearest = leg.waypoints.find_min_by(waypoint => (waypoint - at).length_squared())
-  if nearest is none or rng.chance(0.1) {
-    return Nudge {
-      leg: moment.leg,
-      first: 0,
-      last: 0,
-      shift: point(0.0, 0.0),
-      radius_growth: 0.3 * rng.normal(),
-    }
-  }
-
-  center = nearest else 0
+  center = (if rng.chance(0.1) { none } else { nearest })
+    else return Nudge { leg: moment.leg, radius_growth: 0.3 * rng.normal() }
   spread = if rng.chance(0.5) { 1 } else { 4 }
   Nudge {
     leg: moment.leg,
     first: max(center - rng.below(spread), 0),
-    last: min(center + rng.below(spread), leg.waypoints.size - 1) + 1,
+    end: min(center + rng.below(spread), leg.waypoints.size - 1) + 1,
     shift: point(rng.normal(), rng.normal()) * size,
-    radius_growth: 0.0,
   }
 }
 
@@ -145,7 +164,7 @@ fn Nudge.times(self, factor: F64) -> Nudge {
 }
 
 fn Nudge.applied_to(self, take leg: Leg) -> Leg {
-  for edit waypoint in leg.waypoints[@first..@last] { waypoint = to_centimeters(waypoint + @shift) }
+  for edit waypoint in leg.waypoints[@first..@end] { waypoint = to_centimeters(waypoint + @shift) }
   leg.corner_radius = (leg.corner_radius * @radius_growth.exp()).clamp(2.0, 60.0).round_to(1)
   leg
 }
@@ -155,15 +174,37 @@ fn thin(stage: Stage, edit rehearsal: Rehearsal, edit budget: Int) {
   room = min(rehearsal.least_room(), enough_room)
   for index in 0..rehearsal.sketch.legs.size {
     var at = 0
-    while at + 1
-        < rehearsal.sketch.legs[index].waypoints.size
-          + Int(rehearsal.sketch.legs[index].parks_in is not none) {
-      var leg = copy rehearsal.sketch.legs[index]
-      _ = leg.waypoints.remove(at)
+    while at < rehearsal.sketch.legs[index].waypoints.size {
       limits = Limits { penalty: rehearsal.end().penalty + 0.005, room }
-      if not rehearsal.change(stage, index, leg, limits, edit budget) { at += 1 }
+      simpler = without_waypoint(rehearsal.sketch.legs[index], at)
+      if simpler.any(leg => rehearsal.change(stage, index, leg, limits, edit budget)) {
+        at = max(at - 1, 0)
+      } else {
+        at += 1
+      }
     }
   }
+}
+
+// Returns some ways to do without a waypoint: to drop it, or to make one corner of it and the next.
+fn without_waypoint(leg: Leg, at: Int) -> List<Leg> {
+  points = leg.waypoints
+  if at + 1 == points.size and leg.parks_in is none { return [] }
+
+  var corners = List<Point>()
+  if at + 1 < points.size { corners.push(points[at].mix(points[at + 1], 0.5)) }
+  if 0 < at and at + 2 < points.size {
+    (before, after) = (points[at] - points[at - 1], points[at + 2] - points[at + 1])
+    ahead = (points[at + 1] - points[at]).cross(after) / before.cross(after)
+    if 0.0 < ahead * before.length() < stretch { corners.push(points[at] + before * ahead) }
+  }
+
+  var legs: List<Leg> = [Leg { ..leg, waypoints: points[..at] + points[at + 1..] }]
+  for corner in corners {
+    legs.push(Leg { ..leg, waypoints: points[..at] + [to_centimeters(corner)] + points[at + 2..] })
+  }
+
+  legs
 }
 
 // Adding zero turns -0.0 into 0.0.

@@ -20,14 +20,10 @@ fn passes(sketch: Sketch, obstacles: [Obstacle]) -> Bool {
   attempt(semi(), sketch.start, route, :pass_through, obstacles, 150).has_passed()
 }
 
-fn fitted(obstacles: [Obstacle], take budget: Int = 100_000) -> Sketch? {
+fn fitted(obstacles: [Obstacle], budget: Int = 100_000) -> Sketch? {
   ground = Ground(semi(), obstacles.map(obstacle => obstacle.shape), 150)
   stage = Stage { ground, slot: Shape.circle(point(0.0, 0.0), 0.0), direction: :outward, pace: 1.0 }
-  fit(stage, left_turn(), edit budget, sketch => if passes(sketch, obstacles) {
-    sketch
-  } else {
-    none
-  })
+  fit(stage, left_turn(), budget, sketch => if passes(sketch, obstacles) { sketch } else { none })
 }
 
 test "a sketch that passes loses the waypoints that it doesn't need" {

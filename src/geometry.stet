@@ -34,6 +34,19 @@ pub fn Shape.segment(from: Point, to: Point) -> Shape {
   Shape.rectangle(from, axis, (to - from).length(), 0.0)
 }
 
+// Returns the smallest upright rectangle that holds some shapes.
+pub fn Shape.around(shapes: [Shape]) -> Shape {
+  require shapes.size > 0
+
+  var (low, high) = shapes[0].bounds()
+  for shape in shapes {
+    (low, high) = (low.min(shape.bounds().0), high.max(shape.bounds().1))
+  }
+
+  half = (high - low) / 2.0
+  Shape { center: low + half, axis: point(1.0, 0.0), half_length: half.x, half_width: half.y }
+}
+
 // Returns the rectangle's corners in order around it, beginning with the two at its starting end.
 pub fn Shape.corners(self) -> [Point; 4] {
   along = @axis * @half_length

@@ -25,7 +25,6 @@ pub type Ground {
   nearby: List<List<Int>>,  // for each square, the shapes in range of a body that's centered in it
 }
 
-// The ground takes in every shape, with enough around them for the rig to turn round.
 pub fn Ground.new(rig: Rig, take shapes: List<Shape>, margin: Millimeters) -> Ground {
   require shapes.size > 0
 
@@ -36,13 +35,9 @@ pub fn Ground.new(rig: Rig, take shapes: List<Shape>, margin: Millimeters) -> Gr
   }
 
   range = body_radius + least_gap + max_room
-  border = range + 2.0 * (rig.rough_length() + rig.tractor.wheelbase / rig.steering_limit.tan())
-  var (low, high) = shapes[0].bounds()
-  for shape in shapes {
-    (low, high) = (low.min(shape.bounds().0), high.max(shape.bounds().1))
-  }
-
-  size = high - low + point(border, border) * 2.0
+  (low, high) = Shape.around(shapes).bounds()
+  border = point(range, range) * 1.01
+  size = high - low + border * 2.0
   square = max(size.max_abs_component() / max_squares, min_square)
   (columns, rows) = (floor(size.x / square) + 1, floor(size.y / square) + 1)
   var ground = Ground {
@@ -50,7 +45,7 @@ pub fn Ground.new(rig: Rig, take shapes: List<Shape>, margin: Millimeters) -> Gr
     pairs: tested_pairs(rig),
     shapes,
     least_gap,
-    southwest: low - point(border, border),
+    southwest: low - border,
     square,
     columns,
     rows,
@@ -60,8 +55,6 @@ pub fn Ground.new(rig: Rig, take shapes: List<Shape>, margin: Millimeters) -> Gr
   for index in 0..ground.shapes.size { ground.file(index, range) }
   ground
 }
-
-pub fn Ground.covers(self, spot: Point) -> Bool { @square_at(spot) is not none }
 
 // Returns how much closer the rig could come to an obstacle and still pass, but no more than
 // `limit`. It's negative if the rig is already too close.
@@ -88,8 +81,9 @@ pub fn Ground.own_room(self, pose: Pose, limit: F64) -> F64 {
   gap - hitting_gap
 }
 
-// Returns the distance from a spot to the nearest shape, however far that is.
-pub fn Ground.distance_to(self, spot: Point) -> F64 {
+// Returns the distance from a spot to the nearest shape, or 0 if there's one in range.
+pub fn Ground.open_distance(self, spot: Point) -> F64 {
+  if @square_at(spot) is some(square) and not @nearby[square].is_empty() { return 0.0 }
   var nearest = F64.infinity()
   for shape in @shapes { nearest = min(nearest, shape.distance_to(spot)) }
   nearest

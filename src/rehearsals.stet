@@ -1,6 +1,6 @@
 // A quick trial of a sketch, by the real driver but in long steps. It doesn't stop at a fault, but
 // scores how bad that is, so that a sketch can be mended a little at a time.
-import ./driver { Pursuit }
+import ./driver { Lost, Pursuit }
 import ./gates { Direction }
 import ./geometry { Shape }
 import ./ground { Ground }
@@ -12,8 +12,14 @@ import ./sketches { Sketch, room_in }
 // Having less than this many meters to spare is penalized, though it passes.
 const cushion = 0.15
 
+// Having next to none is penalized this much more, so that a fault is never traded for comfort.
+const fault_weight = 15.0
+
 // An angle that's a radian short of its limit counts as this many meters to spare.
 const meters_per_radian = 2.0
+
+// Steps needn't be shorter than the real ones, except at either end of a leg.
+const min_step = 0.03
 
 // A leg is over when this many meters are left.
 const end_tolerance = 0.005
@@ -143,9 +149,13 @@ fn Stage.step(
 ) -> Moment {
   rig = @ground.rig
   curvature = pursuit.curvature(rig, last.pose, last.progress)
+  if not curvature.abs() < 1e6 { fail Lost.strays }
   var longest = rig.tractor.wheelbase / 6.0
   for rate in pursuit.rates { longest = min(longest, 0.3 / rate.abs()) }
-  step = min(@pace * longest, min(pursuit.course.length - last.progress, 2.0 * last.step + 0.1))
+  step = min(
+    max(@pace * longest, min_step),
+    min(pursuit.course.length - last.progress, 2.0 * last.step + 0.1),
+  )
 
   // Holding the wheel still for a long step would steer late, so it's set for the step's middle.
   trend = if last.step > 0.0 { (curvature - last.curvature) / last.step } else { 0.0 }
@@ -189,6 +199,6 @@ fn Stage.room_at_end(self, sketch: Sketch, pose: Pose) -> F64 {
 // Counts the room that the rig had over this many meters.
 fn Moment.note(edit self, room: F64, meters: F64) {
   if room >= cushion { return }
-  @penalty += meters * (cushion - room) * (cushion - room)
+  @penalty += meters * ((cushion - room).powi(2) + fault_weight * min(room - 0.03, 0.0).powi(2))
   @room = min(@room, room)
 }

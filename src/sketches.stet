@@ -9,36 +9,45 @@ import ./maneuvers { first_parked_body }
 import ./plans { Leg, default_corner_radius }
 import ./rigs { Axle, Pose, Rig }
 import ./tracks { Gear }
-import ./trees { Node, Time, Tree, gear_change_cost, max_gear_changes }
+import ./trees { Node, Time, Tree, cost_of_gear_change, gear_change_cost, max_gear_changes }
 
-// This bounds the time and memory for a very large yard. It's shared out among a rig's bodies.
-const max_road_axles = 2_000_000
-
-// What it costs for the two trees to be a meter apart where they meet.
-const mismatch_cost = 15.0
+// The two trees may be this many meters apart where they meet, at a cost that grows with that.
+const max_mismatch = 3.0
+const mismatch_cost = 8.0
 
 // A sketch's straight runs are within this many meters of the path that they stand for.
 const sketch_tolerance = 0.2
 
-pub data Sketch { start: Pose, legs: List<Leg>, gate: Gate }
+pub data Sketch { start: Pose, legs: List<Leg>, gate: Gate, cost: F64 = 0.0 }
 
 // The ways from the gates to everywhere, or from everywhere to the gates.
-pub type Roads { direction: Direction, gates: List<Gate>, tree: Tree }
+pub type Roads { ground: Ground, direction: Direction, gates: List<Gate>, tree: Tree }
 
 data Meeting { cost: F64, local: Int, road: Int }
 
 // Where a rig has got to, and the gear in which it came.
 data Stop { pose: Pose, gear: Gear }
 
-pub fn Roads.new(ground: Ground, all_gates: [Gate], direction: Direction) -> Roads {
+pub fn Roads.new(
+  take ground: Ground,
+  all_gates: [Gate],
+  direction: Direction,
+  slots: [Shape],
+) -> Roads {
   gates = all_gates.filter(gate => gate.allows(direction))
   var roots = List<Node>()
   for index, gate in gates { roots.append(outside(ground.rig, gate, index, direction)) }
 
   time: Time = if direction is :inward { :onward } else { :backward }
-  var tree = Tree(ground, time, 1.0, roots, gates)
-  tree.grow(ground, max_road_axles / ground.rig.body_count())
-  Roads { direction, gates, tree }
+  tree = Tree(ground, time, 1.0, roots, gates, Shape.around(slots))
+  Roads { ground, direction, gates, tree }
+}
+
+pub fn Roads.grow(edit self, size: Int) { @tree.grow(@ground, size) }
+
+// If this is false, there's no use in growing a tree from the slot.
+pub fn Roads.comes_near(self, slot: Shape) -> Bool {
+  @tree.comes_near(slot, @ground.rig.rough_length())
 }
 
 // Returns poses just outside a gate. An entry starts square to it, but an exit may end at an angle,
@@ -103,14 +112,14 @@ pub fn room_in(slot: Shape, rig: Rig, pose: Pose) -> Point {
 }
 
 // Returns up to `count` sketches by way of a slot's tree, cheapest first, no two of them alike.
-pub fn Roads.sketches(self, rig: Rig, slot: Shape, local: Tree, count: Int) -> List<Sketch> {
-  var sketches = List<Sketch>(), kinds = Set<List<(Int, Int)>>()
+pub fn Roads.sketches(self, slot: Shape, local: Tree, count: Int) -> List<Sketch> {
+  var sketches = List<Sketch>(), kinds = Set<List<[Int; 4]>>()
   for meeting in @meetings(local).sorted_by(meeting => meeting.cost) {
     if sketches.size == count { break }
     near_slot = local.path_from(meeting.local)
     kind = kind_of(near_slot)
     if kinds.has(kind) { continue }
-    sketches.push(@sketch(rig, slot, near_slot, @tree.path_from(meeting.road)) else continue)
+    sketches.push(@sketch(slot, near_slot, @tree.path_from(meeting.road)) else continue)
     kinds.add(kind)
   }
 
@@ -121,14 +130,7 @@ fn Roads.meetings(self, local: Tree) -> List<Meeting> {
   var meetings = List<Meeting>()
   for index, ours in local.nodes {
     for road in @tree.near(ours.pose) {
-      theirs = @tree.nodes[road]
-      changes_gear = ours.parent is not none and ours.gear != theirs.gear
-      if ours.parent is none or theirs.parent is none { continue }
-      if ours.gear_changes + theirs.gear_changes + Int(changes_gear) > max_gear_changes { continue }
-      cost = ours.cost
-        + theirs.cost
-        + mismatch_cost * mismatch(ours.pose, theirs.pose)
-        + if changes_gear { gear_change_cost } else { 0.0 }
+      cost = @cost_by_way_of(ours, @tree.nodes[road]) else continue
       meetings.push(Meeting { cost, local: index, road })
     }
   }
@@ -136,36 +138,60 @@ fn Roads.meetings(self, local: Tree) -> List<Meeting> {
   meetings
 }
 
-// Being ahead or behind matters much less than being to one side, or at an angle.
-fn mismatch(ours: Pose, theirs: Pose) -> F64 {
-  var worst = 0.0
-  for body, axle in ours.axles {
-    other = theirs.axles[body]
-    offset = other.at - axle.at
-    apart = axle.facing.cross(offset).abs()
-      + 0.1 * axle.facing.dot(offset).abs()
-      + 4.0 * axle.facing.cross(other.facing).abs()
-    worst = max(worst, apart)
+// Returns the cost of the whole route that joins two nodes, or none if they can't be joined.
+fn Roads.cost_by_way_of(self, local: Node, road: Node) -> F64? {
+  changes_gear = local.gear != road.gear
+  gear_changes = local.gear_changes + road.gear_changes + Int(changes_gear)
+  if local.parent is none or road.parent is none or gear_changes > max_gear_changes { return none }
+
+  // Trailers that are pulled on from here fall into line, wherever they are now.
+  after = if @direction is :inward { local } else { road }
+  pulled = if after.gear == :forward { after.run } else { 0.0 }
+  trailer_weight = max(
+    (-2.0 * pulled / @ground.rig.rough_length()).exp(),
+    2.0 / F64(local.pose.axles.size).powi(2),
+  )
+
+  var apart = 0.0
+  for body, axle in local.pose.axles {
+    apart = max(
+      apart,
+      mismatch(axle, road.pose.axles[body]) * if body == 0 { 1.0 } else { trailer_weight },
+    )
   }
 
-  worst
+  if apart > max_mismatch { return none }
+  cost = local.cost + road.cost + mismatch_cost * apart * (1.0 + 2.0 * apart)
+  cost + if changes_gear { cost_of_gear_change(local.pose) } else { 0.0 }
 }
 
-// Two paths are alike if they change gear in about the same places, and end facing about the same
-// way.
-fn kind_of(path: [Node]) -> List<(Int, Int)> {
-  facing = path[0].pose.axles[0].facing
-  var kind: List<(Int, Int)> = [(floor(facing.x + 0.5), floor(facing.y + 0.5))]
+// Being ahead or behind matters much less than being to one side, or at an angle.
+fn mismatch(ours: Axle, theirs: Axle) -> F64 {
+  offset = theirs.at - ours.at
+  ours.facing.cross(offset).abs()
+    + 0.1 * ours.facing.dot(offset).abs()
+    + 4.0 * ours.facing.cross(theirs.facing).abs()
+}
+
+// Two paths are alike if the rig stands in about the same way at each change of gear. If they have
+// none, it's where they end that counts.
+fn kind_of(path: [Node]) -> List<[Int; 4]> {
+  var stops = List<Axle>()
   for index in 1..path.size - 1 {
-    at = path[index].pose.axles[0].at / 6.0
-    if path[index].gear != path[index - 1].gear { kind.push((floor(at.x), floor(at.y))) }
+    if path[index].gear != path[index - 1].gear { stops.push(path[index].pose.axles[0]) }
   }
 
-  kind
+  if stops.is_empty() { stops.push(path[0].pose.axles[0]) }
+  stops.map(stop => [
+    floor(stop.at.x / 3.0),
+    floor(stop.at.y / 3.0),
+    floor(stop.facing.x * 2.0 + 0.5),
+    floor(stop.facing.y * 2.0 + 0.5),
+  ])
 }
 
 // Both paths run from where they meet to their roots. Returns none if they miss the gate.
-fn Roads.sketch(self, rig: Rig, slot: Shape, near_slot: [Node], road: [Node]) -> Sketch? {
+fn Roads.sketch(self, slot: Shape, near_slot: [Node], road: [Node]) -> Sketch? {
   gate = @gates[road[road.size - 1].gate_ahead else panic("a road begins outside a gate")]
   (first, second) = if @direction is :inward { (road, near_slot) } else { (near_slot, road) }
   var stops = List<Stop>()
@@ -185,14 +211,14 @@ fn Roads.sketch(self, rig: Rig, slot: Shape, near_slot: [Node], road: [Node]) ->
   }
 
   if not uses_gate { return none }
-  var legs = legs_through(rig, start, stops)
+  var legs = legs_through(@ground.rig, start, stops)
   if @direction is :inward and near_slot[near_slot.size - 1].cost == 0.0 {
     edit last = legs[legs.size - 1]
     _ = last.waypoints.pop()
     last.parks_in = slot
   }
 
-  Sketch { start, legs, gate }
+  Sketch { start, legs, gate, cost: near_slot[0].cost + road[0].cost }
 }
 
 fn legs_through(rig: Rig, start: Pose, stops: [Stop]) -> List<Leg> {

@@ -12,7 +12,9 @@ fn sketches_for(text: Str, direction: Direction, gear: Gear) -> List<Sketch> {
   if direction is :outward { roots = [Node { pose: roots[0].pose }] }
   var local = Tree(vacant, if direction is :inward { :backward } else { :onward }, 0.5, roots, [])
   local.grow(vacant, 1500)
-  Roads(full, plan.gates, direction).sketches(rig, slot, local, 3)
+  var roads = Roads(full, plan.gates, direction, [slot])
+  roads.grow(10_000)
+  roads.sketches(slot, local, 3)
 }
 
 test "a sketch of an entry starts square outside the gate, and parks in the gear that's asked for" {

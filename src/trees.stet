@@ -4,10 +4,12 @@
 // A rig can retrace any move in the other gear. So a tree can also grow back in time, from where
 // the rig should end up to all the poses that lead there.
 import math { tau }
-import ./driver
 import ./gates { Gate }
+import ./geometry { Point, Shape, point }
 import ./ground { Ground, floor, max_room }
+import ./moves { Steering }
 import ./rigs { Pose, Rig }
+import ./statements { max_meters }
 import ./tracks { Gear }
 
 pub const max_gear_changes = 6
@@ -17,16 +19,31 @@ pub const gear_change_cost = 15.0
 const steering_change_cost = 1.5
 const comfortable_room = 0.8
 
-// A tree uses only this much of the steering lock, and leaves the rest for the driver to correct.
-const lock_share = 0.85
+// Going back out by a gate, or changing gear before going in, is a last resort. That also has the
+// yard covered before the ground around it.
+const outside_cost = 1000.0
+
+// A node waits its turn as if each meter to the focus cost this much.
+const focus_pull = 1.3
+
+// At a grain of 1, this much of the steering lock is left for the driver's corrections.
+const spare_lock = 0.2
 
 // How sharply a move turns, as a share of the sharpest.
 const turns = [0.0, 0.5, -0.5, 1.0, -1.0]
 
-// At a scale of 1, a move is this many meters long, and poses in a cell this wide count as one.
+// At a grain and a level of 1, a move is this many meters long, and poses in a cell this wide count
+// as one.
 const move_length = 4.0
 const cell_width = 2.5
 const headings = 24
+const heading_step = tau / F64(headings)
+
+// A district is a much larger square, for telling quickly where a tree has been.
+const district_width = 16.0
+
+// From this level on, a rig is farther from every obstacle than a move could take it.
+const open_level = 3
 
 pub table Time | sign: F64 {
   onward       | 1.0
@@ -41,30 +58,46 @@ pub data Node {
   gear: Gear? = none,  // a root has one only if its first move must be in that gear
   turn: F64 = 0.0,
   gear_changes: Int = 0,
+  run: F64 = 0.0,           // how far it has come in this gear
   gate_ahead: Int? = none,  // the gate that it has yet to go in by
-  level: Int = 0,
+  level: Int = 0,           // how large its cell and its moves are
+  bend: Int = 0,            // the angle from its tractor to its last trailer, in coarse steps
   is_settled: Bool = false,
 }
 
-data Cell { level: Int, x: Int, y: Int, heading: Int, bend: Int, gate_ahead: Int? }
+// Where a tractor stands. A cell has one node for each way that the rig can be bent.
+data Cell { level: Int, x: Int, y: Int, heading: Int }
 
 pub type Tree {
   pub readonly nodes: List<Node> = [],
   time: Time,
   grain: F64,
+  steering: Steering,
   gates: List<Gate>,
-  by_cell: Map<Cell, Int> = Map(),
+  focus: Shape?,
+  by_cell: Map<Cell, List<Int>> = Map(),
+  districts: Set<(Int, Int)> = Set(),  // those that have a node
   queue: Heap<(F64, Int)> = Heap(),
 }
 
-// A smaller grain makes the moves and the cells smaller. Roots that have no room are left out.
-pub fn Tree.new(ground: Ground, time: Time, grain: F64, roots: [Node], gates: [Gate]) -> Tree {
-  var tree = Tree { time, grain, gates }
+// A smaller grain makes the moves and the cells smaller. Roots that have no room are left out. The
+// tree grows toward its focus first, if it has one.
+pub fn Tree.new(
+  ground: Ground,
+  time: Time,
+  grain: F64,
+  roots: [Node],
+  gates: [Gate],
+  focus: Shape? = none,
+) -> Tree {
+  steering = Steering(ground.rig, 1.0 - spare_lock * grain)
+  var tree = Tree { time, grain, steering, gates, focus }
   for root in roots {
     room = ground.room(root.pose, max_room)
-    if room >= 0.0 {
-      tree.offer(Node { ..root, level: level_for(ground, root.pose, room) })
-    }
+    if room < 0.0 { continue }
+    var node = copy root
+    tree.classify(ground, edit node, room)
+    tree.add(node)
   }
 
   tree
@@ -77,128 +110,155 @@ pub fn Tree.path_from(self, index: Int) -> List<Node> {
   path
 }
 
-// Returns the nodes that share a small cell with a pose.
+// Returns the nodes whose tractors share a small cell with a pose's.
 pub fn Tree.near(self, pose: Pose) -> List<Int> {
   var found = List<Int>()
-  for level in 0..=2 {
-    var cell = @cell_of(pose, level, none)
-    if @by_cell.get(cell) is some(index) { found.push(index) }
-    for gate in 0..@gates.size {
-      cell.gate_ahead = gate
-      if @by_cell.get(cell) is some(index) { found.push(index) }
-    }
+  for level in 0..open_level {
+    if @by_cell.get(@cell_of(pose, level)) is some(indexes) { found.extend(indexes) }
   }
 
   found
 }
 
+// Says whether there may be a node within this distance of a shape.
+pub fn Tree.comes_near(self, shape: Shape, distance: F64) -> Bool {
+  @districts.any(((x, y)) => {
+    shape.distance_to(point(F64(x), F64(y)) * district_width) <= distance + district_width
+  })
+}
+
+fn district_of(spot: Point) -> (Int, Int) {
+  (floor(spot.x / district_width + 0.5), floor(spot.y / district_width + 0.5))
+}
+
 // Grows until it has this many nodes, or there's nowhere new to go.
 pub fn Tree.grow(edit self, ground: Ground, size: Int) {
-  rates = driver.hitch_rates(ground.rig)
   while @nodes.size < size {
     (_, index) = @queue.pop((a, b) => a < b) else return
     if @nodes[index].is_settled { continue }
     @nodes[index].is_settled = true
     for gear in Gear.all {
       for turn in turns {
-        if @move(ground, index, gear, turn, rates) is some(child) { @offer(child) }
+        if not @nodes[index].allows(gear, turn) { continue }
+        if @move(ground, index, gear, turn) is some(child) { @add(child) }
       }
     }
   }
 }
 
-// Keeps a node if it's the cheapest in its cell. One that's settled stays, as it may have children.
-fn Tree.offer(edit self, take node: Node) {
-  cost = node.cost
-  index = @by_cell.get_or_insert(@cell_of(node.pose, node.level, node.gate_ahead), @nodes.size)
-  if index == @nodes.size {
-    @nodes.push(node)
-  } else if cost < @nodes[index].cost and not @nodes[index].is_settled {
-    @nodes[index] = node
-  } else {
-    return
-  }
-
-  @queue.push((cost, index), (a, b) => a < b)
+// Of nodes that are alike, the cheapest is kept. One that's settled stays, as it may have children.
+fn Tree.has_use_for(self, node: Node) -> Bool {
+  index = @node_like(node) else return true
+  node.cost < @nodes[index].cost and not @nodes[index].is_settled
 }
 
-// Returns where one move takes the rig, or none if it can't be made.
-fn Tree.move(self, ground: Ground, parent: Int, gear: Gear, turn: F64, rates: List<F64>?) -> Node? {
+fn Tree.node_like(self, node: Node) -> Int? {
+  (try @by_cell.get(@cell_of(node.pose, node.level))).first_where(index => {
+    @nodes[index].bend == node.bend and @nodes[index].gate_ahead == node.gate_ahead
+  })
+}
+
+fn Tree.add(edit self, take node: Node) {
+  if not @has_use_for(node) { return }
+  index = @node_like(node) else @nodes.size
+  at = node.pose.axles[0].at
+  @districts.add(district_of(at))
+  pull = focus_pull * (@focus?.distance_to(at) else 0.0)
+  @queue.push((node.cost + pull, index), (a, b) => a < b)
+  if index < @nodes.size {
+    @nodes[index] = node
+  } else {
+    @by_cell.get_or_insert(@cell_of(node.pose, node.level), []).push(index)
+    @nodes.push(node)
+  }
+}
+
+// Returns where one move takes the rig, or none if it can't be made or is of no use.
+fn Tree.move(self, ground: Ground, parent: Int, gear: Gear, turn: F64) -> Node? {
   rig = ground.rig
   from = @nodes[parent]
-  changes_gear = from.gear is not none and from.gear != gear
-  if changes_gear and (from.parent is none or from.gear_changes == max_gear_changes) { return none }
-
   length = move_length * @grain * F64(1 << max(from.level - 1, 0))
-  steps = floor(length / max(min(1.0, rig.tractor.wheelbase / 2.0), length / 8.0) + 0.5)
-  distance = gear.sign * @time.sign * length / F64(steps)
-  lock = lock_share * rig.steering_limit.tan() / rig.tractor.wheelbase
-  sharpest = min(lock, 1.0 / length)
-
-  var node = Node { ..from, parent, gear, turn, is_settled: false }, room = 0.0
-  for step in 0..steps {
-    // Trailers that are pushed have to be steered, or they would fold.
-    curvature = if distance > 0.0 or rig.trailers.is_empty() {
-      turn * sharpest
-    } else {
-      arc = turn * min(sharpest, sharpest_backing(rig))
-      driver.backing_curvature(rig, node.pose, arc, try rates).clamp(-lock, lock)
-    }
-
-    before = node.pose.axles[0].at
-    node.pose = rig.roll(node.pose, curvature, distance)
-    room = ground.room(node.pose, if step + 1 == steps { max_room } else { comfortable_room })
-    if room < 0.0 or is_folded(ground, node.pose) { return none }
-    if node.gate_ahead is some(gate)
-        and @gates[gate].is_crossed(:inward, before, node.pose.axles[0].at) {
-      node.gate_ahead = none
-    }
-
-    crowding = max(1.0 - room / comfortable_room, 0.0)
-    node.cost += distance.abs() * (cost_per_meter(rig, gear) + 2.0 * crowding * crowding)
-  }
-
-  if @has_strayed(ground, node) { return none }
-  node.cost += 0.2 * length * turn * turn
-  node.cost += if changes_gear {
-    gear_change_cost
+  distance = gear.sign * @time.sign * length
+  poses = if from.level < open_level {
+    // The driver can back several trailers only along gentle curves.
+    share = if gear is :reverse and rig.trailers.size > 1 { 0.4 } else { 1.0 }
+    try @steering.roll(from.pose, turn * share, distance)
   } else {
-    steering_change_cost * (turn - from.turn).abs()
+    [@steering.leap(from.pose, turn, distance)]
   }
 
-  node.gear_changes += Int(changes_gear)
-  node.level = level_for(ground, node.pose, room)
+  end = poses[poses.size - 1]
+  room = ground.room(end, max_room)
+  if room < 0.0 { return none }
+
+  var node = Node {
+    pose: end,
+    cost: from.cost + from.cost_of_move(gear, turn, length),
+    parent,
+    gear,
+    turn,
+    gear_changes: from.gear_changes + Int(from.changes_gear(gear)),
+    run: length + if from.changes_gear(gear) { 0.0 } else { from.run },
+    gate_ahead: from.gate_ahead,
+  }
+
+  @classify(ground, edit node, room)
+  @pass_gates(from, edit node)
+  if @has_strayed(rig, node) or not @has_use_for(node) { return none }
+
+  // Most moves end where a cheaper one has, so the costly test of the way there comes last.
+  for pose in poses {
+    spare = ground.room(pose, comfortable_room)
+    if spare < 0.0 or ground.own_room(pose, 0.1) < 0.0 { return none }
+    node.cost += 2.0 * (1.0 - spare / comfortable_room).powi(2) * length / F64(poses.size)
+  }
+
   node
 }
 
-fn is_folded(ground: Ground, pose: Pose) -> Bool {
-  for index, trailer in ground.rig.trailers {
-    if pose.hitch_angle(index).abs() > 0.95 * trailer.hitch_limit { return true }
-  }
+fn Node.changes_gear(self, gear: Gear) -> Bool { @gear is not none and @gear != gear }
 
-  ground.own_room(pose, 0.1) < 0.0
-}
-
-// A rig stays on the ground, and near its gate until it has gone in.
-fn Tree.has_strayed(self, ground: Ground, node: Node) -> Bool {
-  at = node.pose.axles[0].at
-  gate = node.gate_ahead else return not ground.covers(at)
-  @gates[gate].opening().distance_to(at) > ground.rig.rough_length() + 10.0
+// To save time, the wheel isn't swung far on the move, and a new gear gets fewer choices.
+fn Node.allows(self, gear: Gear, turn: F64) -> Bool {
+  if not @changes_gear(gear) { return (turn - @turn).abs() <= 1.0 }
+  @parent is not none and @gear_changes < max_gear_changes and turn.abs() != 0.5
 }
 
 // Backing is harder with each trailer.
-fn cost_per_meter(rig: Rig, gear: Gear) -> F64 {
-  if gear is :forward { 1.0 } else { 1.5 + 0.5 * F64(rig.trailers.size) }
-}
-
-// Returns the sharpest arc that the last trailer is asked to back along.
-fn sharpest_backing(rig: Rig) -> F64 {
-  var sharpest = F64.infinity()
-  for trailer in rig.trailers {
-    sharpest = min(sharpest, min(0.7 * trailer.hitch_limit, 0.9).tan() / trailer.body.wheelbase)
+fn Node.cost_of_move(self, gear: Gear, turn: F64, length: F64) -> F64 {
+  per_meter = if gear is :forward { 1.0 } else { 1.0 + 0.5 * F64(@pose.axles.size) }
+  change = if @changes_gear(gear) {
+    cost_of_gear_change(@pose)
+  } else {
+    steering_change_cost * (turn - @turn).abs()
   }
 
-  sharpest / F64(rig.trailers.size).sqrt()
+  length * (per_meter + 0.2 * turn * turn) + change
+}
+
+fn Tree.pass_gates(self, parent: Node, edit node: Node) {
+  (from, to) = (parent.pose.axles[0].at, node.pose.axles[0].at)
+  if node.gate_ahead is some(gate) {
+    if node.gear_changes > parent.gear_changes { node.cost += outside_cost }
+    if @gates[gate].is_crossed(:inward, from, to) { node.gate_ahead = none }
+  } else if @gates.any(gate => gate.is_crossed(:outward, from, to)) {
+    node.cost += outside_cost
+  }
+}
+
+// A rig stays where a plan can give its waypoints, and near its gate until it has gone in.
+fn Tree.has_strayed(self, rig: Rig, node: Node) -> Bool {
+  at = node.pose.axles[0].at
+  gate = node.gate_ahead else return at.max_abs_component() > max_meters
+  @gates[gate].opening().distance_to(at) > rig.rough_length() + 10.0
+}
+
+// The driver has trouble setting off with its hitches bent, and more with each trailer.
+pub fn cost_of_gear_change(pose: Pose) -> F64 {
+  trailers = pose.axles.size - 1
+  var bend = 0.0
+  for index in 0..trailers { bend += pose.hitch_angle(index).abs() }
+  F64(max(trailers, 1)) * (gear_change_cost + 10.0 * F64(trailers * trailers) * bend)
 }
 
 // Cells double in width with each level. They're small where it's tight, so that narrow ways are
@@ -206,20 +266,20 @@ fn sharpest_backing(rig: Rig) -> F64 {
 fn level_for(ground: Ground, pose: Pose, room: F64) -> Int {
   if room < 0.4 { return 0 }
   if room < max_room - 0.001 { return 1 }
-  spare = ground.distance_to(pose.axles[0].at) - ground.rig.rough_length()
-  2 + floor(max(spare / 16.0, 1.0).log2())
+  spare = ground.open_distance(pose.axles[0].at) - ground.rig.rough_length()
+  2 + floor(max(spare / 10.0, 1.0).log2())
 }
 
-fn Tree.cell_of(self, pose: Pose, level: Int, gate_ahead: Int?) -> Cell {
-  width = @grain * cell_width * F64(1 << level) / 2.0
-  (tractor, last) = (pose.axles[0], pose.axles[pose.axles.size - 1])
-  angle = tau / F64(headings)
-  Cell {
-    level,
-    x: floor(tractor.at.x / width),
-    y: floor(tractor.at.y / width),
-    heading: floor(tractor.heading / angle + 0.5).floor_mod(headings),
-    bend: floor((tractor.heading - last.heading) / (2.0 * angle * @grain) + 0.5),
-    gate_ahead,
-  }
+fn Tree.cell_of(self, pose: Pose, level: Int) -> Cell {
+  tractor = pose.axles[0]
+  at = tractor.at / (@grain * cell_width * F64(1 << level) / 2.0)
+  heading = floor(tractor.heading / heading_step + 0.5).floor_mod(headings)
+  Cell { level, x: floor(at.x), y: floor(at.y), heading }
+}
+
+// Sets a node's level and bend, given the room that it has.
+fn Tree.classify(self, ground: Ground, edit node: Node, room: F64) {
+  node.level = level_for(ground, node.pose, room)
+  angle = node.pose.axles[0].heading - node.pose.axles[node.pose.axles.size - 1].heading
+  node.bend = floor(angle / (2.0 * heading_step * @grain * F64(max(node.level, 1))) + 0.5)
 }

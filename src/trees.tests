@@ -1,4 +1,4 @@
-import ./geometry { Shape, point }
+import ./geometry { point }
 import ./samples { at_origin, double, semi, truck }
 
 // Returns a lane that's closed at both ends, with the origin 30 m from the west one.
