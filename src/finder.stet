@@ -53,15 +53,29 @@ data Progress { name: Text, ways_in: List<WayIn> = [], finding: Finding = Findin
 
 // Searches for each slot that asks for it, unless its drawn routes make it usable.
 pub fn search(plan: Plan, rig: Rig) -> Map<Text, Finding> {
-  var wanted = List<Progress>()
+  // No other slot is searched for, so without `--find` none is.
+  claim every name, _ in result { plan.slots.get(name) is some(slot) and slot.is_searched }
+  claim every name, slot in plan.slots {
+    result.has(name)
+      == (slot.is_searched and verdict_on(visits_to(plan, rig, name, slot)) is not :usable)
+  }
+
+  var findings = Map<Text, Finding>()
   for name, slot in plan.slots {
     if slot.is_searched and verdict_on(visits_to(plan, rig, name, slot)) is not :usable {
-      wanted.push(Progress { name })
+      findings[name] = Finding {}
     }
   }
 
-  if not wanted.is_empty() { advance_all(plan, rig, edit wanted) }
-  Map.of(wanted, progress => (progress.name, progress.finding))
+  if findings.is_empty() { return findings }
+  var wanted = findings.keys().map(name => Progress { name })
+  advance_all(plan, rig, edit wanted)
+  for progress in wanted {
+    edit finding = findings.get(progress.name) else panic("only those were searched for")
+    finding = progress.finding
+  }
+
+  findings
 }
 
 fn advance_all(plan: Plan, rig: Rig, edit wanted: [Progress]) {

@@ -4,7 +4,7 @@ import io
 import system
 import ./gates { Direction }
 import ./parser
-import ./plans { Plan }
+import ./plans { Plan, Slot }
 import ./report
 
 type Columns = Int where 20 <= it <= 1000
@@ -45,6 +45,15 @@ fn run(options: Options) {
 }
 
 fn ask_for_search(edit plan: Plan) {
+  // It changes nothing else, so the drawn routes fare just as they would without it.
+  claim identical(plan, Plan { ..old plan, slots: plan.slots })
+  claim every name: Text { plan.slots.has(name) == (old plan.slots).has(name) }
+  claim if succeeds {
+    every name, before in old plan.slots {
+      plan.slots.get(name) is some(after) and identical(after, Slot { ..before, is_searched: true })
+    }
+  }
+
   if not Direction.all.all(direction => plan.gates.any(gate => gate.allows(direction))) {
     fail Failure { exit_code: 2, message: "--find needs a plan with a gate in and a gate out" }
   }

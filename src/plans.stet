@@ -52,6 +52,10 @@ pub fn Obstacle.label(self) -> Text { "{@kind.noun} {@name}" }
 // Returns the middle of the end by which rigs enter.
 pub fn Slot.mouth(self) -> Point { @shape.center - @shape.axis * @shape.half_length }
 
+pub fn Finding.routes_for(self, shape: Shape) -> Slot {
+  Slot { shape, entries: @entries, exits: @exits }
+}
+
 // Drops every route but those into and out of one slot. The other slots stay, since they're full.
 pub fn Plan.keep_routes_for(edit self, kept: Str) {
   claim identical(self, Plan { ..old self, slots: @slots, through_routes: [] })

@@ -5,7 +5,7 @@ import ./finder
 import ./listing { Listing }
 import ./plans { Finding, Plan }
 import ./rigs { Rig }
-import ./survey { Verdict, verdict_on, visits_to }
+import ./survey { Verdict, check_slot }
 
 pub data Report { rig_sections: Text, summary: Text }
 
@@ -34,9 +34,14 @@ pub fn write(plan: Plan, columns: Int) -> Report {
 }
 
 spec fn are_verdicts_for(plan: Plan, rig: Rig, verdicts: Map<Text, Verdict>) -> Bool {
-  (every name, _ in verdicts { plan.slots.has(name) }) and every name, slot in plan.slots {
-    if visits_to(plan, rig, name, slot) returns visits { verdicts.get(name) == verdict_on(visits) }
-  }
+  (every name, _ in verdicts { plan.slots.has(name) })
+    and if finder.search(plan, rig) returns findings {
+      every name, slot in plan.slots {
+        if check_slot(plan, rig, name, slot, findings.get(name)) returns check {
+          verdicts.get(name) == check.verdict
+        }
+      }
+    }
 }
 
 fn check_rig(plan: Plan, rig: Rig, columns: Int) -> (Text, Map<Text, Verdict>) {

@@ -51,15 +51,35 @@ pub fn check_slots(
   verdicts
 }
 
+// With no finding, the slot wasn't searched for.
 pub fn check_slot(plan: Plan, rig: Rig, name: Str, slot: Slot, finding: read Finding?) -> Check {
+  // Found routes are tried just as drawn ones are.
+  claim identical(result.drawn, visits_to(plan, rig, name, slot))
+  claim match finding {
+    some(proposed) => result.found is some(visits)
+      and identical(visits, visits_to(plan, rig, name, proposed.routes_for(slot.shape)))
+    none => result.found is none and result.verdict == verdict_on(result.drawn)
+  }
+
+  // A search never makes a verdict worse, and makes it better just as far as its routes pass.
+  claim if result.found is some(found) {
+    (before, added) = (verdict_on(result.drawn), verdict_on(found))
+    (result.verdict is :usable) == (before is :usable or added is :usable)
+      and (result.verdict is :usable | :trapped)
+        == (before is :usable | :trapped or added is :usable | :trapped)
+      and result.verdict is not :untried
+  }
+
+  // No rig is sent to a slot unless it can park there and get away again, by the gates if there are
+  // any, and hit nothing.
+  claim if result.verdict is :usable {
+    has_safe_round_trip(plan, rig, name, slot.shape, result.drawn)
+      or (result.found is some(found) and has_safe_round_trip(plan, rig, name, slot.shape, found))
+  }
+
   drawn = visits_to(plan, rig, name, slot)
   proposed = finding else return Check { verdict: verdict_on(drawn), drawn, found: none }
-  found = visits_to(plan, rig, name, Slot {
-    shape: slot.shape,
-    entries: proposed.entries,
-    exits: proposed.exits,
-  })
-
+  found = visits_to(plan, rig, name, proposed.routes_for(slot.shape))
   Check { verdict: after_search(verdict_on(drawn), verdict_on(found)), drawn, found }
 }
 
@@ -112,6 +132,14 @@ spec fn is_open(gate: Gate, direction: Direction) -> Bool {
 spec fn obeys_gates(track: Track, plan: Plan, direction: Direction) -> Bool {
   keeps_to_gates(track, plan.gates, direction) and every gate in plan.gates {
     is_open(gate, direction) or keeps_clear(track, gate.opening(), plan.margin)
+  }
+}
+
+spec fn has_safe_round_trip(plan: Plan, rig: Rig, name: Str, slot: Shape, visits: [Visit]) -> Bool {
+  any tried in visits {
+    any exit in tried.exits {
+      is_safe_round_trip(plan, rig, name, slot, tried.entry.track, exit.track)
+    }
   }
 }
 
