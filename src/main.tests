@@ -342,3 +342,18 @@ test "--find needs a gate in and a gate out" with scenarios {
       == refusal(2, "--find needs a plan with a gate in and a gate out")
   })
 }
+
+test "an exit has to end wholly outside the gate that it went out by" {
+  (end, verdict) = each(("-6.02", "usable"), ("-5.98", "trapped"))
+  printed = report_on(
+    van + """
+      gate g at -1,0 heading east width 9
+      slot A at 30,0 heading east length 8 width 4
+      entry e for A from -9,0 heading east
+        forward park
+      exit x for A
+        reverse {end},0
+      """
+  )
+  expect printed.ends_with("  1 of 1  A\n") and printed.lines().last()?.words().get(1) == verdict
+}
