@@ -29,6 +29,7 @@ None.
 - `--find` needs a gate in and a gate out, which may be the same one. It searches only for the slots that a rig's drawn routes don't make usable, and none of those stays `untried`.
 - A found entry starts square to its gate, facing in. No found route changes gear more than six times. It's judged by every rule for a drawn one.
 - A slot shows at most one found entry and one found exit, after its drawn routes, and no failed tries. The search looks for both first. Failing that, it pairs a found route with a drawn one, which is then listed again beside it.
+- A found entry parks from the mouth's side, centered if there's room for that. It changes gear outside its gate, or goes back out, only as a last resort. A found exit may leave at an angle, or in reverse.
 - The same plan always gives the same report. `--rig` and `--slot` don't change a checked slot's verdict or its found routes.
 - A search of 200 slots takes under two minutes for a rig, even if many can't be reached.
 - A maneuver reports only its first failure, and its swept ground is drawn up to there. If an obstacle is too close, the place given is the point of it that's nearest to the rig. Otherwise it's the tractor's rear axle.

@@ -1,6 +1,6 @@
 # Trailer Swept Path Check
 
-Steps tractors and trailers forward and backward through a yard plan. For each rig it draws the swept ground as text, and lists the clearances, the maneuvers that failed and the slots that it can use.
+Steps tractors and trailers forward and backward through a yard plan. For each rig it draws the swept ground as text, and lists the clearances, the maneuvers that failed and the slots that it can use. Given the yard's gates, it can also find the routes.
 
     stet build
     tmp/main examples/border.yard
@@ -51,11 +51,68 @@ sleeper-53  trapped   1 of 14  A8
 sleeper-53  untried  13 of 14  A1 A2 A3 A4 A5 A6 A7 B1 B2 B3 B4 B5 B6
 ```
 
-A slot is `usable` if an entry passes, and then an exit passes from where the rig stopped, both with every other slot full. It's `trapped` if the rig gets in but not out, `unreachable` if every entry fails, and `untried` if it has no entry or `--slot` left it out.
+A slot is `usable` if an entry passes, and then an exit passes from where the rig stopped, both with every other slot full. It's `trapped` if the rig gets in but not out, `unreachable` if every entry fails, and `untried` if it has no entry or `--slot` left it out. `--summary` prints only that last section.
 
-**`usable` says nothing of a gate unless the routes are drawn from and to it.** An entry need only start, and an exit end, clear of its slot, so even a slot in a closed pen can be `usable`.
+**In a plan with no gates, `usable` says nothing of the way from the street.** An entry need only start, and an exit end, clear of its slot, so even a slot in a closed pen can be `usable`. Give your [gates](#gates) to rule that out.
 
 With no file, the plan is read from standard input. The exit code is 0 when there's a report, whatever it says, 1 for a mistake in the plan, 2 for a wrong option or an unreadable file, and 3 if output was lost. A closed pipe gives 141.
+
+## Finding the routes
+
+`--find` searches for an entry from a gate and an exit to one, for each rig and each slot that its drawn routes don't make `usable`. The plan needs a gate in and a gate out, which may be the same one.
+
+    tmp/main examples/gates.yard --find --summary
+    tmp/main examples/gates.yard --find --slot A3 --width 80
+
+The second of those prints:
+
+```text
+== Rig sleeper-53 ==
+
+       |             =########################################################=
+  17.5 |             =                         :::::::::::::::::              =
+       |             =                       :::::...:::::::::::::::::::::::::=::::::::
+       |........:::::=:::::::::::::::        ::..:::::                        =       ::::::
+       |             #           ..::::......:::::                            #
+       |             #                :::::::::.        O                     #
+     0 |             #                   ----++-----------                    #
+       |             #                   ----++-----------                    #
+       |             #                   A1A2A3A4A5A6-A7A8                    #
+       |             #                   ----++-----------                    #
+       |             #                   ----++-----------                    #
+ -17.5 |             ##########################################################
+       +---|---------|---------|---------|---------|---------|---------|---------|---------|
+           -17.5     0         17.5      35        52.5      70        87.5      105       122.5
+A character is 1.75 m wide and 3.5 m tall.
+: swept by a tractor    . swept only by trailers    X a maneuver failed here
+# fence    = gate    O post    % parked trailer    + usable slot    - other slot
+
+Slot  Maneuver                Steering  Hitch  Clearances (m)
+A3    entry found-sleeper-53     33.1°  48.7°  0.21 slot A4, 0.32 slot A2, 0.81 fence south, 0.81 gate west, 1.08 slot A1, 1.44 fence north
+A3    exit found-sleeper-53      38.2°  51.8°  0.21 slot A4, 0.52 slot A2, 1.38 fence south, 1.67 gate east, 2.00 fence north
+
+entry found-sleeper-53 for A3 from -7.5,12.14 heading 0
+  forward 20.5,12.14 33.7,1.69 62.2,15.64 66.05,16.58
+  reverse radius 25.2 49.6,10.62 47.19,8.84 44.67,4.24 43.35,0.43 park
+exit found-sleeper-53 for A3
+  forward 43.17,8.36 43.98,13.85 49.61,16.31 115.25,12.14
+
+== Slots ==
+
+Rig         Verdict   Count  Slots
+sleeper-53  usable   1 of 8  A3
+sleeper-53  untried  7 of 8  A1 A2 A4 A5 A6 A7 A8
+```
+
+The lines after the table can be pasted into the plan. There they pass for that rig without `--find`, with the same angles and clearances.
+
+The search backs in from either side, drives forward into a slot where there's room, goes round the ends of rows, turns round in a dead end, and pulls up where one reverse won't do. An entry starts square to its gate, and no route changes gear more than six times. Each found route is driven and judged just as a drawn one is. If the rig gets in but no way out is found, the slot is `trapped`, and the table says `no exit found`. If no entry passes, it's `unreachable`, and the table says `no entry found`.
+
+The same plan always gives the same report, and `--rig` and `--slot` don't change a checked slot's verdict. On four cores, yards of 200 slots took from 2 to 45 seconds for a rig.
+
+It has two limits:
+- **The search can miss a way that exists.** `unreachable` and `trapped` mean that it found none. That's likeliest where there's next to no room to spare, or where several trailers have to be backed.
+- **Ground outside the gates is open unless it's fenced.** A route may swing wide out there, or go back out to turn round. So fence the street, and anything else that a rig must keep off.
 
 ## Writing a plan
 
@@ -65,6 +122,7 @@ Start from [examples/border.yard](examples/border.yard). Each line is a statemen
 |-|-|
 | `margin M` | The least clearance that passes. Without it, a rig only has to avoid touching. |
 | `fence NAME P P …` | A fence or a wall through those points. |
+| `gate NAME at P heading H width W` | A gate. P is the middle of the opening, and H points into the yard. Add `only in` or `only out` if it's one-way. |
 | `post NAME at P radius R` | A post. The radius may be 0. |
 | `parked NAME at P heading H length L width W` | A parked trailer. P is the middle of one end, and H points to the other. |
 | `slot NAME at P heading H length L width W` | A slot. P is the middle of its mouth, and H points into it. |
@@ -79,7 +137,7 @@ Start from [examples/border.yard](examples/border.yard). Each line is a statemen
 
 In an entry or an exit, `@DX,DY` is a point that far east and north of the slot's mouth, so one route serves a whole row. A leg's last waypoint may be `park`, which is wherever centers this rig's trailers in the slot, coming in by the mouth. Every rig tries every route, so give a slot several if your rigs need different lines.
 
-Forward waypoints are for the tractor's rear axle, and reverse ones for the last trailer's axle. A leg begins wherever that axle is. The rule is pure pursuit: it steers that axle toward a point on the route a few meters ahead. It doesn't search for a better line, so a failure means that this route fails, and another may not. A reverse turn needs a few meters of straight before it, to set the hitch angle.
+Forward waypoints are for the tractor's rear axle, and reverse ones for the last trailer's axle. A leg begins wherever that axle is. The rule is pure pursuit: it steers that axle toward a point on the route a few meters ahead. A drawn route isn't changed for a better line, so a failure means that this route fails, and another may not. A reverse turn needs a few meters of straight before it, to set the hitch angle.
 
 A step that needs more than full lock fails. So a leg that sets off at an angle can fail even on open ground, as one 27° from the tractor's heading does with a 42° lock. A first waypoint straight ahead helps.
 
@@ -88,6 +146,12 @@ No part of a rig moves more than 4 cm in a step. Half of that is taken off every
 A rig can also hit itself, as in `trailer 1 hits trailer 3`. Both bodies move between steps, so they hit at the first step at which they're 4 cm apart or less. The margin doesn't apply between them, and they're never listed as clearances. That check has two limits:
 - Bodies that are hitched directly together aren't tested against each other. They're left to their `fold`.
 - A plan doesn't give heights. So a pair that's within 4 cm, or overlaps, when the rig stands straight is taken to be built to pass one over the other, and is never tested. The rig's other pairs still are.
+
+### Gates
+
+In a plan with gates, an entry starts with the whole rig on the outer side of some gate's line, and the tractor's rear axle comes in between that gate's posts. In an exit that axle goes out between a gate's posts, and the whole rig ends on its outer side. A maneuver that doesn't, and has no other failure, fails at its end with `the rig doesn't come in by a gate` or `the rig doesn't leave by a gate`. Through routes needn't use one.
+
+A gate cuts no gap in a fence, so end the fence at its posts. Those have a radius of 0, and are in the way of every maneuver. An `only in` gate is also a fence to exits, and an `only out` gate to entries. All are reported as `gate NAME`, and a gate is drawn as `=`.
 
 ## What's proved, and what's tested
 
@@ -99,25 +163,31 @@ The proofs begin with a plan that has been read, and end with the values that go
 - **A rig's own bodies.** In a maneuver that passes, no two that are tested against each other are within 4 cm at any step. If a rig is said to hit itself, the two that are named are such a pair, and were that close. It's the first step at which any were, they're the pair nearest the front, and the place is the tractor's rear axle. No later failure is reported instead.
 - **What's listed.** Each obstacle that comes within 2 m of the margin is listed once, with no more room than the rig had.
 - **Slots.** An entry that passes starts with the whole rig clear of its slot, and ends with every trailer inside it, or the tractor if there's no trailer. An exit that passes ends with the whole rig clear.
-- **Why a maneuver fails.** It's only because the driver gave up, the rig didn't start or end where it had to, it really hit itself, or a body really had too little room from an obstacle in the plan or a full slot. A step is refused for steering exactly when its arc needs more than the lock.
-- **Usable slots.** Each slot gets one verdict, from its own entries and exits. It's `usable` exactly when an entry passed, and so did an exit from just where that entry ended. Both kept the plan's margin from every fence, post and parked trailer, and from every other slot, and in neither did the rig hit itself.
+- **Gates.** In a plan with gates, an entry passes only if it comes in by one that's open that way, and an exit only if it leaves by one. Each keeps the margin from every gate that's for the other direction only.
+- **Why a maneuver fails.** It's only because the driver gave up, the rig didn't start or end where it had to, it really used no gate, it really hit itself, or a body really had too little room from an obstacle in the plan, a full slot or a gate that's closed to it. A step is refused for steering exactly when its arc needs more than the lock.
+- **Usable slots.** Each slot gets one verdict, from its own entries and exits. It's `usable` exactly when an entry passed, and so did an exit from just where that entry ended. Both kept the plan's margin from every fence, post and parked trailer, and from every other slot, and in neither did the rig hit itself. In a plan with gates, the rig came in by one and left by one. All of that holds for found routes too.
+- **`--find`** searches for just those slots that are being checked and that a rig's drawn routes don't make `usable`. What it proposes is tried as drawn routes are. It never makes a verdict worse, and leaves none of those slots `untried`. Nothing is proved of the search itself.
 - **Through routes** are each tried by each rig that's checked, unless `--slot` is given. They pass only if they keep the plan's margin from all of those, with every slot full.
 - **The summary.** Each rig's rows are made from that rig's verdicts, and name each slot once, under its own verdict. `--rig` and `--slot` take nothing out of the yard, and don't change its margin. The rigs that are checked are just those that were asked for.
 
 ### Where the proofs stop
 - **One fact of geometry is assumed** wherever room from an obstacle is promised: if no corner of a body moves 4 cm, its gap to an obstacle shrinks by no more than 4 cm. It's tested at that limit, and on driven tracks.
 - **They speak of the steps.** That 2 cm covers the movement between two steps is only tested, against steps ten times as fine, on driven tracks with each kind of obstacle. So is the 4 cm between a rig's own bodies.
-- **They use the program's own geometry** for a body's outline, the gap between two shapes, whether one is inside another or within 4 cm of it, and how far a corner has moved. A slip there would leave them true, so tests check those against separate calculations.
+- **They use the program's own geometry** for a body's outline, the gap between two shapes, whether one is inside another or within 4 cm of it, which side of a gate a rig is on, whether a step passes between its posts, and how far a corner has moved. A slip there would leave them true, so tests check those against separate calculations.
 - **They let the driver give up.** One that failed every route would leave them true, so that it finishes the routes that it should is only tested.
 - They say nothing about a run that crashes or never ends.
 
 ### Checked at run time
 - That no corner of any body moves 4 cm is checked on every step, and the program stops if one does. Tests with rigs of the most extreme sizes that a plan may give have never made it stop.
+- So is the limit of six gear changes, on each route that's found.
 - So are the indexes and integer arithmetic that aren't proved safe.
 
 ### Only tested
 - How rigs move, against the known answers for a circle and a tractrix, and that no wheel slides and no hitch parts.
 - The steering rule, and where `park` stops. Random road rigs of up to three trailers settle onto a straight route in either gear, and a truck and a semi get past small jogs.
-- Reading the plan, with the range of each number, and refusing slots that overlap.
+- Reading the plan, with the range of each number, making posts of a gate's ends, and refusing slots that overlap.
+- What the search finds, and how long it takes, on the yards in test/find.sh and test/find_large.sh.
+- That found lines give the same rows when they're pasted in. A found route is read back from its lines before it's tried.
+- That a search gives the same report each time, and the same routes with `--slot`.
 - The printed report: its tables, their rounding, the peak angles, and, beyond what's said above, which failure comes first and where. On random plans, its verdicts and clearances are compared with those of a model that has its own geometry (src/model.tests), and so are the hits of random rigs on themselves.
 - The drawing.

@@ -357,3 +357,10 @@ test "an exit has to end wholly outside the gate that it went out by" {
   )
   expect printed.ends_with("  1 of 1  A\n") and printed.lines().last()?.words().get(1) == verdict
 }
+
+const gates_yard: [u8] = embed "../examples/gates.yard"
+
+test "the example for --find has a gate each way" {
+  var plan = parser.parse(gates_yard)
+  expect ask_for_search(edit plan) succeeds
+}
