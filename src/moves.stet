@@ -1,10 +1,15 @@
 // The short moves that a tree is made of. They're steered directly, and not by the driver.
 import ./driver
+import ./geometry { toward }
 import ./ground { floor }
-import ./rigs { Pose, Rig, Trailer }
+import ./rigs { Axle, Pose, Rig, Trailer }
 import ./settling
 
-// How one rig is steered. `lock` is the sharpest arc that its tractor is given.
+// More trailers than this can't be kept from folding, when they're pushed in such long steps.
+const max_steered_trailers = 3
+
+// How one rig is steered. `lock` is the sharpest arc that its tractor is given, and `rates` is none
+// if its trailers can't be steered.
 pub type Steering { rig: Rig, lock: F64, rates: List<F64>? }
 
 pub fn Steering.new(rig: Rig, share_of_lock: F64) -> Steering {
@@ -13,7 +18,13 @@ pub fn Steering.new(rig: Rig, share_of_lock: F64) -> Steering {
   length = rig.trailers.sum(towed => towed.body.wheelbase)
   lag = if rig.trailers.size == 1 { max(0.2 * length, 2.0) } else { 0.45 * length }
   lock = share_of_lock * rig.steering_limit.tan() / rig.tractor.wheelbase
-  Steering { rig, lock, rates: settling.rates(rig.trailers, lag) }
+  rates = if rig.trailers.size > max_steered_trailers {
+    none
+  } else {
+    settling.rates(rig.trailers, lag)
+  }
+
+  Steering { rig, lock, rates }
 }
 
 // Returns the poses along a move, about a meter apart, or none if a hitch would fold too far. The
@@ -21,6 +32,10 @@ pub fn Steering.new(rig: Rig, share_of_lock: F64) -> Steering {
 pub fn Steering.roll(self, from: Pose, turn: F64, distance: F64) -> List<Pose>? {
   steps = max(floor(distance.abs() / min(1.0, @rig.tractor.wheelbase / 2.0)), 2)
   sharpest = min(@lock, 1.0 / distance.abs())
+  if distance < 0.0 and @rates is none {
+    return push_stiff(@rig, from, turn * min(sharpest, 2.0 / @rig.rough_length()), distance, steps)
+  }
+
   var poses = List<Pose>()
   for _ in 0..steps {
     last = poses.last() else from
@@ -44,6 +59,21 @@ pub fn Steering.roll(self, from: Pose, turn: F64, distance: F64) -> List<Pose>? 
   }
 
   poses
+}
+
+// Pushes a straight rig as one stiff body, with its last axle on an arc. No rig moves like that,
+// but back in time it's near enough to being pulled, with the tractor swinging wide.
+fn push_stiff(rig: Rig, from: Pose, curvature: F64, distance: F64, steps: Int) -> List<Pose>? {
+  last = from.axles[rig.trailers.size]
+  if from.axles.any(axle => (axle.heading - last.heading).abs() > 0.2) { return none }
+
+  length = (from.axles[0].at - last.at).length()
+  List.filled_by(steps, step => {
+    along = distance * F64(step + 1) / F64(steps)
+    turn = curvature * along
+    at = last.at + toward(last.heading + turn / 2.0) * along
+    rig.straight_pose(Axle(at + toward(last.heading + turn) * length, last.heading + turn))
+  })
 }
 
 // Far from any obstacle, a move is so long and gentle that the rig can be taken to stay straight.

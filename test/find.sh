@@ -203,3 +203,20 @@ END
 check_lines sleeper-53
 grep -q 'usable   4 of 4' found
 [ "$(grep -c '^entry .* heading 36.87$' lines)" -eq 4 ]
+
+# A triple pulls through, and goes round the row and back to its gate.
+cat > yard <<END
+margin 0.15
+fence yard 0,26 0,44 120,44 120,-80 0,-80 0,14
+gate main at 0,20 heading east width 12
+row A count 3 step 4.5,0 at 60,0 heading south length 31 width 4.5
+rig triple
+  tractor wheelbase 4 width 2.5 front 1.2 rear 0.9 steering 45
+  trailer wheelbase 7 width 2.6 front 0.9 rear 0.8 hitch 0.3 fold 75
+  trailer wheelbase 2.2 width 2.4 front 0 rear 0.5 hitch -0.9 fold 75
+  trailer wheelbase 7 width 2.6 front 0.9 rear 0.8 hitch 0 fold 75
+  trailer wheelbase 2.2 width 2.4 front 0 rear 0.5 hitch -0.9 fold 75
+  trailer wheelbase 7 width 2.6 front 0.9 rear 0.8 hitch 0 fold 75
+END
+check_lines triple
+grep -q 'usable   3 of 3' found
