@@ -82,3 +82,26 @@ test "a drawn entry gets a found exit, if no entry is found" {
   expect rows_in(blocked)[2..] == ["A exit no exit found"]
   expect blocked.ends_with("van  trapped  1 of 1  A\n")
 }
+
+test "a found entry gets a drawn exit, if no exit is found" {
+  plan = parser.parse(
+    """
+      {yard}entry in for A from -6,6 heading east
+        forward 30,6
+        reverse radius 6 20,6 park
+      exit short for A
+        forward @0,3
+      exit mine for A
+        forward radius 6 20,6 43,6
+      """.replace("0,3 -7,3 -7,9", "0,3 -9,3 -9,9")
+  )
+  (rig, slot) = (plan.rigs[0], plan.slots.values()[0])
+
+  // Roads that haven't grown lead nowhere.
+  roads =
+    Direction.all.map(way => Roads(ground_for(plan, rig, none, way), plan.gates, way, [slot.shape]))
+  searcher = Search { plan, rig, roads, effort: Effort { ..quick, nodes: 10 }, name: "A", slot }
+  entry = WayIn { trip: slot.entries[0], lines: "entry", end: try searcher.end_of(slot.entries[0]) }
+  expect searcher.finding_after(entry)
+    == Finding { entries: [entry.trip], exits: [slot.exits[1]], lines: "entry" }
+}
