@@ -108,7 +108,7 @@ The lines after the table can be pasted into the plan. There they pass for that 
 
 The search backs in from either side, drives forward into a slot where there's room, goes round the ends of rows, turns round in a dead end, and pulls up where one reverse won't do. An entry starts square to its gate, and no route changes gear more than six times. Each found route is driven and judged just as a drawn one is. If the rig gets in but no way out is found, the slot is `trapped`, and the table says `no exit found`. If no entry passes, it's `unreachable`, and the table says `no entry found`.
 
-The same plan always gives the same report, and `--rig` and `--slot` don't change a checked slot's verdict. On four cores, yards of 200 slots took from 2 to 45 seconds for a rig.
+The same plan always gives the same report, and `--rig` and `--slot` don't change a checked slot's verdict. On four cores, yards of 200 slots took from 2 to about 50 seconds for a rig.
 
 It has two limits:
 - **The search can miss a way that exists.** `unreachable` and `trapped` mean that it found none. That's likeliest where there's next to no room to spare, or where several trailers have to be backed.
