@@ -1,7 +1,7 @@
 # Notes
 
 ## Open questions
-None.
+- **Is it all right that `--brief` rounds down?** It was asked to give the nearest tenth of a meter. But then a rig that passes a post at 0.48 m would be told 0.5, which breaks rule 3. So where the nearest tenth is above the clearance, it gives the tenth below. A row can then read less than the margin, or `0.0`, though its maneuver passed.
 
 ## Rules that must always hold
 1. A maneuver never passes if it needs more steering than the tractor has, or folds a hitch past its limit.
@@ -16,6 +16,8 @@ None.
 10. In a plan with gates, a slot is usable only if the rig comes in by a gate and leaves by one.
 11. Found lines, pasted into the plan, pass for their rig without `--find`, with the same angles and clearances.
 12. `--find` never makes a verdict worse.
+13. `--brief` never changes whether a maneuver passes, or a slot's verdict.
+14. The obstacle that a brief row names is one that the rig came closest to.
 
 ## Other rules
 - Only the trailers have to fit in a slot, or the tractor if it has none.
@@ -36,6 +38,7 @@ None.
 - At the same step, an obstacle is reported before a rig that hits itself, and that before a driver who gives up or a rig that ends in the wrong place. Among pairs of bodies, `A hits B` names the one whose A is nearest the front, and then whose B is.
 - A body that comes within 2 cm of an obstacle counts as hitting it, since it could have between steps.
 - A maneuver that passes lists each obstacle within 2 m of the margin. If there's none, it reads `all over` the margin plus 2 m, rounded down to the centimeter. Obstacles of one kind that share a name are listed as one. Clearances and a rig's limits are rounded down, and other angles up.
+- With `--brief`, a maneuver that passes gives only the clearance that it would list first, which also settles a tie. That, or the number after `all over`, is rounded down to a tenth of a meter, and has one decimal.
 - A margin is rounded up to a whole millimeter as it's read, so `margin 0.6096` is 0.61 everywhere.
 - A corner gets a smaller radius if the runs beside it are too short. One of 136° or more fails as doubling back, so a U-turn takes two corners.
 - A maneuver fails if the leading axle strays 3 m from its route, or the tractor rolls ten times a leg's length. A rig can't back at all if a hitch is exactly as far ahead of its axle as a later trailer's wheelbase, since no steering can then hold both.
