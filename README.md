@@ -55,6 +55,8 @@ A slot is `usable` if an entry passes, and then an exit passes from where the ri
 
 **In a plan with no gates, `usable` says nothing of the way from the street.** An entry need only start, and an exit end, clear of its slot, so even a slot in a closed pen can be `usable`. Give your [gates](#gates) to rule that out.
 
+`--brief` makes the table short enough to print. A maneuver that passes gives only its tightest clearance, which is the one that it would list first, so the entry above reads `0.4 slot A7`. If nothing is near, a margin of 0.3 gives `all over 2.3`. Both are rounded down to a tenth of a meter, and not to the nearest, so that you're never told of more room than there is. A row can therefore read less than the margin, or `0.0`, though its maneuver passed. The rest of the report is the same, and `--brief` goes with any other option.
+
 With no file, the plan is read from standard input. The exit code is 0 when there's a report, whatever it says, 1 for a mistake in the plan, 2 for a wrong option or an unreadable file, and 3 if output was lost. A closed pipe gives 141.
 
 ## Finding the routes

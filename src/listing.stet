@@ -5,9 +5,12 @@ import ./maneuvers { Clearance, Fault, Maneuver, listed_range_mm }
 import ./rigs { Rig }
 import ./survey { Check, Visit }
 
-pub type Listing { margin: Millimeters, rows: List<List<Text>> = [] }
+// A brief row gives only its tightest clearance, in tenths of a meter.
+pub type Detail = full | brief
 
-pub fn Listing.new(margin: Millimeters) -> Listing { Listing { margin } }
+pub type Listing { margin: Millimeters, detail: Detail, rows: List<List<Text>> = [] }
+
+pub fn Listing.new(margin: Millimeters, detail: Detail) -> Listing { Listing { margin, detail } }
 
 pub fn Listing.add_through_route(edit self, maneuver: Maneuver) { @add("-", "route", maneuver) }
 
@@ -46,7 +49,7 @@ fn Listing.add(edit self, slot: Str, kind: Str, maneuver: Maneuver) {
   match maneuver.outcome {
     :passed(clearances) => {
       hitches = track.peak_hitch_angles().map(degrees).join(" ")
-      room = describe_room(clearances, @margin)
+      room = describe_room(clearances, @margin, @detail)
       @rows.push([slot, name, degrees(track.peak_steering()), hitches, room])
     }
     :failed(failure) => {
@@ -56,9 +59,14 @@ fn Listing.add(edit self, slot: Str, kind: Str, maneuver: Maneuver) {
   }
 }
 
-fn describe_room(clearances: [Clearance], margin: Millimeters) -> Text {
-  if clearances.is_empty() { return "all over {meters(margin + listed_range_mm)}" }
-  clearances.map(found => "{meters(found.millimeters)} {found.obstacle}").join(", ")
+fn describe_room(clearances: [Clearance], margin: Millimeters, detail: Detail) -> Text {
+  if clearances.is_empty() { return "all over {meters(margin + listed_range_mm, detail)}" }
+  shown = match detail {
+    :full => clearances
+    :brief => clearances[..1]
+  }
+
+  shown.map(found => "{meters(found.millimeters, detail)} {found.obstacle}").join(", ")
 }
 
 fn describe(fault: Fault, rig: Rig) -> Text {
@@ -85,11 +93,14 @@ fn body_name(rig: Rig, body: Int) -> Text {
   if body == 0 { "tractor" } else if rig.trailers.size == 1 { "trailer" } else { "trailer {body}" }
 }
 
-// Rounds down, so that a clearance is never overstated.
-fn meters(millimeters: Int) -> Text {
+// Rounds down, so that a clearance is never overstated, as it could be by the nearest tenth.
+fn meters(millimeters: Int, detail: Detail) -> Text {
   require millimeters >= 0
 
-  "{millimeters / 1000}.{(millimeters % 1000 / 10).zero_pad(2)}"
+  match detail {
+    :full => "{millimeters / 1000}.{(millimeters % 1000 / 10).zero_pad(2)}"
+    :brief => "{millimeters / 1000}.{millimeters % 1000 / 100}"
+  }
 }
 
 // Rounds up, so that an angle just past a limit doesn't read as the limit.
@@ -105,6 +116,6 @@ fn limit(radians: F64) -> Text {
 // Adding zero turns -0.0 into 0.0.
 fn tenths(number: F64) -> Text { (number.round_to(1) + 0.0).to_fixed(1) }
 
-expect meters(1099) == "1.09"
+expect meters(1099, :full) == "1.09" and meters(1099, :brief) == "1.0"
 expect degrees(F64(42).to_radians()) == "42.0°" and degrees(42.001.to_radians()) == "42.1°"
 expect tenths(-0.01) == "0.0"

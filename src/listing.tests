@@ -23,3 +23,12 @@ test "a limit never reads high, and what's past it reads higher" (seed: u64) {
     and needed <= needs < needed + 0.1
   expect angles_in(describe(:overrun(:hitch(0)), rig)) is [fold] and limit - 0.1 < fold <= limit
 }
+
+test "a brief clearance has one decimal, never reads high, and is less than a tenth low" {
+  for millimeters in 0..=12_000 {
+    expect meters(millimeters, :brief).cut('.') is (whole, some(decimal))
+      and decimal.size == 1
+      and "{whole}{decimal}00".to_int() is some(shown)
+      and shown <= millimeters < shown + 100
+  }
+}

@@ -3,6 +3,7 @@ import cli
 import io
 import system
 import ./gates { Direction }
+import ./listing { Detail }
 import ./parser
 import ./plans { Plan, Slot }
 import ./report
@@ -15,6 +16,7 @@ data Options {
   rig: Text?,            // check only this rig
   slot: Text?,           // check only this slot
   find: Bool,            // search for ways from the gates to the slots, and back out
+  brief: Bool,           // give only each maneuver's tightest clearance, rounded down to 0.1 m
   summary: Bool,         // print only the last section, with each slot's verdict
   width: Columns = 100,  // draw the yard about this many characters wide
 }
@@ -37,7 +39,8 @@ fn run(options: Options) {
   }
 
   if options.find { ask_for_search(edit plan) }
-  written = report.write(narrowed(plan, options), options.width)
+  detail: Detail = if options.brief { :brief } else { :full }
+  written = report.write(narrowed(plan, options), options.width, detail)
   text = if options.summary { written.summary } else { written.text() }
   io.with_stdout(print => print(text)) catch e {
     fail Failure { exit_code: 3, message: "the output is incomplete: {e}" }

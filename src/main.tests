@@ -1,6 +1,6 @@
 // These tests run the real main on a simulated machine.
 import server/scenarios { CommandResult, run_command, start_command }
-import ./samples { gated_yard, van }
+import ./samples { gated_yard, sleeper, van }
 
 // Three slots side by side, each entered straight back. A post blocks the way into A2, and another
 // the way out of A3.
@@ -363,4 +363,85 @@ const gates_yard: [u8] = embed "../examples/gates.yard"
 test "the example for --find has a gate each way" {
   var plan = parser.parse(gates_yard)
   expect ask_for_search(edit plan) succeeds
+}
+
+const lane = "route lane from 0,0 heading east\nforward 40,0\n"
+
+// With --brief, the report has to differ in just these ends of rows.
+fn expect_shortened(plan: Str, options: Str, ends: [(Str, Str)]) {
+  var expected = run_command(options, input: plan).stdout
+  for (full, brief) in ends {
+    expect expected.contains("  {full}\n")
+    expected = expected.replace("  {full}\n", "  {brief}\n")
+  }
+
+  expect run_command("--brief {options}", input: plan)
+    == CommandResult { exit_code: 0, stdout: expected }
+}
+
+test "--brief gives a route's tightest clearance, or says that nothing is near" with scenarios {
+  (things, full, brief) = each(
+    (
+      "margin 0.15\nfence wall 10,-2.5 35,-2.5\n"
+        + "post lamp at 20,1.85 radius 0.1\npost sign at 30,3 radius 0",
+      "0.43 post lamp, 1.18 fence wall, 1.68 post sign",
+      "0.4 post lamp",
+    ),
+    ("margin 0.3\npost far at 20,9 radius 0.1", "all over 2.30", "all over 2.3"),
+    (
+      "gate main at 20,0 heading east width 4.08\npost lamp at 30,-3 radius 0.2",
+      "0.72 gate main, 1.48 post lamp",
+      "0.7 gate main",
+    ),
+  )
+  with_tool(() => expect_shortened(sleeper + lane + things, "--width 30", [(full, brief)]))
+}
+
+test "--brief leaves the row of a maneuver that failed as it is" with scenarios {
+  things = "margin 0.1\nfence wall 10,-2.33 35,-2.33\npost lamp at 20,1.35 radius 0.1"
+  failure = "FAILED at 19.9,1.3: tractor is too close to post lamp"
+  with_tool(() => {
+    ends = [("0.23 post lamp, 1.31 fence wall", "0.2 post lamp"), (failure, failure)]
+    expect_shortened(van + sleeper + lane + things, "--width 30", ends)
+  })
+}
+
+test "--brief shortens entries and exits, and a tie goes to what's listed first" with scenarios {
+  plan = sleeper + """
+    margin 0.15
+    row A count 3 step 4.08,0 at 0,0 heading south length 17 width 4.08
+    fence back -6,-17.72 14,-17.72
+    entry back-in for A2 from @0,25 heading north
+      reverse park
+    exit pull-out for A2
+      forward @0,30
+    """
+  options = each("--width 30", "--rig sleeper-53 --slot A2")
+  with_tool(() => {
+    expect_shortened(plan, options, [
+      ("0.71 slot A1, 0.71 slot A3, 1.12 fence back", "0.7 slot A1"),
+    ])
+  })
+}
+
+test "--brief rounds down where the nearest tenth is more room than there is" with scenarios {
+  (things, full, brief) = each(
+    ("post p at 20,1.4805 radius 0", "0.46 post p", "0.4 post p"),
+    ("post p at 20,1.9905 radius 0", "0.97 post p", "0.9 post p"),
+    ("post p at 20,1.0905 radius 0", "0.07 post p", "0.0 post p"),
+    ("margin 0.15\npost p at 20,3.1805 radius 0", "all over 2.15", "all over 2.1"),
+  )
+  with_tool(() => expect_shortened(van + lane + things, "", [(full, brief)]))
+}
+
+test "--brief names the closer of two obstacles that read the same" with scenarios {
+  plan = van + lane + "post far at 10,1.4515 radius 0\npost near at 20,1.4505 radius 0"
+  with_tool(() => expect_shortened(plan, "", [("0.43 post near, 0.43 post far", "0.4 post near")]))
+}
+
+test "--brief makes no difference to --summary, and is in the help" with scenarios {
+  with_tool(() => {
+    expect_shortened(yard, "--summary", [])
+    expect run_command("--help").stdout.contains("\n  --brief ")
+  })
 }

@@ -2,7 +2,7 @@
 import unicode
 import ./drawing { Drawing }
 import ./finder
-import ./listing { Listing }
+import ./listing { Detail, Listing }
 import ./plans { Finding, Plan }
 import ./rigs { Rig }
 import ./survey { Verdict, check_slot }
@@ -11,7 +11,7 @@ pub data Report { rig_sections: Text, summary: Text }
 
 pub fn Report.text(self) -> Text { @rig_sections + @summary }
 
-pub fn write(plan: Plan, columns: Int) -> Report {
+pub fn write(plan: Plan, columns: Int, detail: Detail = :full) -> Report {
   // Each rig is summed up once, in turn, and by the verdicts on its own maneuvers.
   claim summary_rows.calls.size == plan.rigs.size
   claim before summary_rows(rig, verdicts) {
@@ -22,7 +22,7 @@ pub fn write(plan: Plan, columns: Int) -> Report {
 
   var rig_sections = "", summary: List<List<Text>> = [["Rig", "Verdict", "Count", "Slots"]]
   for rig in plan.rigs {
-    (section, verdicts) = check_rig(plan, rig, columns)
+    (section, verdicts) = check_rig(plan, rig, columns, detail)
     rig_sections.add("== Rig {rig.name} ==\n\n{section}\n")
     summary.append(summary_rows(rig, verdicts))
   }
@@ -44,7 +44,7 @@ spec fn are_verdicts_for(plan: Plan, rig: Rig, verdicts: Map<Text, Verdict>) -> 
     }
 }
 
-fn check_rig(plan: Plan, rig: Rig, columns: Int) -> (Text, Map<Text, Verdict>) {
+fn check_rig(plan: Plan, rig: Rig, columns: Int, detail: Detail) -> (Text, Map<Text, Verdict>) {
   claim are_verdicts_for(plan, rig, result.1)
 
   // Each through route is tried in turn, by this rig.
@@ -56,7 +56,8 @@ fn check_rig(plan: Plan, rig: Rig, columns: Int) -> (Text, Map<Text, Verdict>) {
   }
 
   findings = finder.search(plan, rig)
-  var maneuvers = Listing(plan.margin), ground = Drawing(with_findings(plan, findings), columns)
+  var maneuvers = Listing(plan.margin, detail)
+  var ground = Drawing(with_findings(plan, findings), columns)
   for trip in plan.through_routes {
     maneuver = survey.check_through_route(plan, rig, trip)
     maneuvers.add_through_route(maneuver)
