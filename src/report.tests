@@ -114,20 +114,33 @@ fn Yard.drive(self, start: Pose, gear: Gear, waypoints: [Point]) -> Track? {
 
 fn spell_meters(millimeters: Int) -> Text { (F64(millimeters / 10) / 100.0).to_fixed(2) }
 
-// Returns the clearances that should be listed, or none if something is too close.
-fn Yard.room(self, bay: Bay, track: Track) -> List<Text>? {
+// The clearances that a row should list, and each one that a brief row may give, if several tie.
+data Room { listed: List<Text>, tightest: List<Text> }
+
+fn spell_tenths(millimeters: Int) -> Text { (F64(millimeters / 100) / 10.0).to_fixed(1) }
+
+// Returns none if something is too close.
+fn Yard.room(self, bay: Bay, track: Track) -> Room? {
   if model.self_hit(track) is not none { return none }
 
   full = @bays
     .filter(other => other.name != bay.name)
     .map(other => Thing { label: "slot {other.name}", polygon: other.polygon })
-  var listed = List<Text>()
-  for label, millimeters in model.clearances(track, @things + full) {
+  clearances = model.clearances(track, @things + full)
+  var listed = List<Text>(), tightest = List<Text>()
+  for label, millimeters in clearances {
     if millimeters <= 0 or millimeters < @margin { return none }
     if millimeters <= @margin + 2000 { listed.push("{spell_meters(millimeters)} {label}") }
+    if millimeters == clearances.values().min() {
+      tightest.push("{spell_tenths(millimeters)} {label}")
+    }
   }
 
-  if listed.is_empty() { ["all over {spell_meters(@margin + 2000)}"] } else { listed.sorted() }
+  if not listed.is_empty() { return Room { listed: listed.sorted(), tightest } }
+  Room {
+    listed: ["all over {spell_meters(@margin + 2000)}"],
+    tightest: ["all over {spell_tenths(@margin + 2000)}"],
+  }
 }
 
 fn Bay.is_clear(self, track: Track, steps: Int) -> Bool {
@@ -140,7 +153,7 @@ fn Bay.holds(self, track: Track) -> Bool {
 }
 
 // Returns a slot's verdict, and the clearances of its entry and its exit if they pass.
-fn Yard.judge(self, bay: Bay) -> (Str, List<Text>?, List<Text>?) {
+fn Yard.judge(self, bay: Bay) -> (Str, Room?, Room?) {
   entry = @drive(@rig.straight_pose(bay.start), :reverse, [bay.stop])
     else return ("unreachable", none, none)
   room_in = @room(bay, entry)
@@ -170,14 +183,29 @@ fn printed_verdicts(report: Str, slot: Str) -> List<Str> {
   summary.lines().filter(row => row.words().has(slot)).filter_map(row => row.words().get(1))
 }
 
+fn without_clearances(report: Str) -> List<Text> {
+  report.lines().map(line => {
+    if line.contains("FAILED") or not line.contains("°") { return copy line }
+    parts = line.split_text("°").list()
+    parts[..parts.size - 1].join("°")
+  })
+}
+
 test "a report's verdicts and clearances are those of a plain model" (seed: u64) {
   var rng = random.new(seed)
   yard = random_yard(edit rng)
   report = write(parser.parse(yard.text), 20).text()
+  brief = write(parser.parse(yard.text), 20, :brief).text()
   for bay in yard.bays {
     (verdict, room_in, room_out) = yard.judge(bay)
     expect printed_verdicts(report, bay.name) == [verdict]
-    expect printed_room(report, bay.name, "entry") == room_in
-    expect printed_room(report, bay.name, "exit") == room_out
+    for (kind, room) in [("entry", room_in), ("exit", room_out)] {
+      expect printed_room(report, bay.name, kind) == room?.listed
+      if room is some(passed) {
+        expect printed_room(brief, bay.name, kind) is some([only]) and passed.tightest.has(only)
+      }
+    }
   }
+
+  expect without_clearances(brief) == without_clearances(report)
 }

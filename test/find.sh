@@ -26,6 +26,10 @@ check_lines() {
 
   # No route has more than seven legs.
   awk '/^e/ { legs = 0 } /^ / && ++legs > 7 { exit 1 }' lines
+
+  # With --brief, a row that passes keeps its first clearance, less a digit. Nothing else changes.
+  sed -E '/FAILED/!s/(°  +(all over )?[0-9]+\.[0-9])[0-9]([^,]*).*/\1\3/' found > shortened
+  "$PROGRAM" yard --find --rig "$1" --brief | diff shortened -
 }
 
 # Only A1's drawn routes make it usable.
@@ -125,6 +129,24 @@ sleeper-53  usable       0 of 3
 sleeper-53  trapped      1 of 3  long
 sleeper-53  unreachable  2 of 3  short penned
 END
+
+# Two gates, and two slots of which one is too short. --brief makes no difference to a summary.
+cat > yard <<END
+margin 0.15
+fence north 0,20 0,26 100,26 100,20
+fence south 0,10 0,-18 100,-18 100,10
+gate west at 0,15 heading east width 10 only in
+gate east at 100,15 heading west width 10 only out
+slot long at 36,0 heading south length 17 width 4
+slot short at 40,0 heading south length 12 width 4
+$sleeper
+END
+expect_summary --brief <<END
+Rig         Verdict       Count  Slots
+sleeper-53  usable       1 of 2  long
+sleeper-53  unreachable  1 of 2  short
+END
+check_lines sleeper-53
 
 # A double pulls through.
 cat > yard <<END
