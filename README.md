@@ -163,7 +163,7 @@ The proofs begin with a plan that has been read, and end with the values that go
 - **Limits.** No step is past the steering lock or a hitch's limit, and each is rolled from where the last one ended. A maneuver passes only if the driver was given each of its legs in order, with that leg's gear, radius and waypoints, and finished each with no step refused.
 - **Clearance.** In a maneuver that passes, every body has room from every obstacle at every step, and at least the margin. That includes the steps that the search skips.
 - **A rig's own bodies.** In a maneuver that passes, no two that are tested against each other are within 4 cm at any step. If a rig is said to hit itself, the two that are named are such a pair, and were that close. It's the first step at which any were, they're the pair nearest the front, and the place is the tractor's rear axle. No later failure is reported instead.
-- **What's listed.** Each obstacle that comes within 2 m of the margin is listed once, with no more room than the rig had.
+- **What's listed.** Each obstacle that comes within 2 m of the margin is listed once, with no more room than the rig had. The first is one that the rig came closest to, to the millimeter, and it's the one that a brief row names.
 - **Slots.** An entry that passes starts with the whole rig clear of its slot, and ends with every trailer inside it, or the tractor if there's no trailer. An exit that passes ends with the whole rig clear.
 - **Gates.** In a plan with gates, an entry passes only if it comes in by one that's open that way, and an exit only if it leaves by one. Each keeps the margin from every gate that's for the other direction only.
 - **Why a maneuver fails.** It's only because the driver gave up, the rig didn't start or end where it had to, it really used no gate, it really hit itself, or a body really had too little room from an obstacle in the plan, a full slot or a gate that's closed to it. A step is refused for steering exactly when its arc needs more than the lock.
@@ -192,4 +192,5 @@ The proofs begin with a plan that has been read, and end with the values that go
 - That found lines give the same rows when they're pasted in. A found route is read back from its lines before it's tried.
 - That a search gives the same report each time, and the same routes with `--slot`.
 - The printed report: its tables, their rounding, the peak angles, and, beyond what's said above, which failure comes first and where. On random plans, its verdicts and clearances are compared with those of a model that has its own geometry (src/model.tests), and so are the hits of random rigs on themselves.
+- That `--brief` rounds down, and changes nothing but the clearances of maneuvers that pass. The proofs about maneuvers and verdicts hold with it as without it.
 - The drawing.

@@ -55,6 +55,8 @@ pub fn approach(
       and 2 * (gap_mm(outlines[found.step], obstacle) - found.clearance) == stride_mm
   }
 
+  claim if result is some(found) { found.clearance <= margin + range }
+
   // Unless the body is found to be too close, it has at least the room that's reported, at every
   // step and for half a stride on either side of it.
   claim if closes_gradually(outlines, obstacle) {

@@ -60,6 +60,11 @@ fn Listing.add(edit self, slot: Str, kind: Str, maneuver: Maneuver) {
 }
 
 fn describe_room(clearances: [Clearance], margin: Millimeters, detail: Detail) -> Text {
+  // A brief row names the first obstacle, which is the closest, and no other.
+  claim if detail is :brief and clearances.first() is some(first) {
+    result == "{meters(first.millimeters, detail)} {first.obstacle}"
+  }
+
   if clearances.is_empty() { return "all over {meters(margin + listed_range_mm, detail)}" }
   shown = match detail {
     :full => clearances

@@ -92,6 +92,11 @@ pub fn attempt(
       and every obstacle in obstacles { is_listed_safely(listed, result.track, obstacle, margin) }
   }
 
+  // The first that it lists is the tightest: no body ever had less room from any obstacle.
+  claim if result.outcome is :passed(listed) and listed.first() is some(first) {
+    every obstacle in obstacles { keeps_clear(result.track, obstacle.shape, first.millimeters) }
+  }
+
   // Every clearance that it reports was really there, so no rig is stopped by a false alarm.
   claim match result.outcome {
     :passed(listed) => every found in listed { is_real(found, result.track, obstacles) }
@@ -279,6 +284,7 @@ fn measure(track: Track, obstacles: [Obstacle], margin: Millimeters) -> List<Cle
   }
 
   claim every found in result { is_real(found, track, obstacles) }
+  claim every found in result { found.millimeters <= margin + listed_range_mm }
 
   // Unless something is found to be too close, nothing is, and no room is overstated.
   claim every obstacle in obstacles {
@@ -336,6 +342,10 @@ fn sooner(first: Failure?, second: Failure?) -> Failure? {
 
 fn tightest(clearances: [Clearance]) -> List<Clearance> {
   claim lists_each_once(result)
+  claim if result.first() is some(first) {
+    every found in clearances { first.millimeters <= found.millimeters }
+  }
+
   claim every kept in result {
     any found in clearances { identical(found, kept) }
   }
@@ -355,6 +365,12 @@ fn tightest(clearances: [Clearance]) -> List<Clearance> {
 
     invariant every seen in sorted[..index] {
       by_obstacle.get(seen.obstacle) is some(kept) and kept.millimeters <= seen.millimeters
+    }
+
+    invariant if index == 0 {
+      by_obstacle.is_empty()
+    } else {
+      by_obstacle.values().first() is some(first) and first.millimeters == sorted[0].millimeters
     }
 
     if not by_obstacle.has(found.obstacle) { by_obstacle[found.obstacle] = found }
