@@ -158,25 +158,27 @@ A gate cuts no gap in a fence, so end the fence at its posts. Those have a radiu
 ## What's proved, and what's tested
 
 ### Proved
-The proofs begin with a plan that has been read, and end with the values that go into the report. Where they say "room", that's the measured gap at a step less 2 cm.
+The proofs begin with a plan that has been read, and end with the values that go into the report. "Room" is the gap that's measured at a step, less 2 cm. "The driver" is the steering rule.
 
-- **Limits.** No step is past the steering lock or a hitch's limit, and each is rolled from where the last one ended. A maneuver passes only if the driver was given each of its legs in order, with that leg's gear, radius and waypoints, and finished each with no step refused.
-- **Clearance.** In a maneuver that passes, every body has room from every obstacle at every step, and at least the margin. That includes the steps that the search skips.
-- **A rig's own bodies.** In a maneuver that passes, no two that are tested against each other are within 4 cm at any step. If a rig is said to hit itself, the two that are named are such a pair, and were that close. It's the first step at which any were, they're the pair nearest the front, and the place is the tractor's rear axle. No later failure is reported instead.
+- **Limits.** No step is past the steering lock or a hitch's limit, and each is rolled from where the last one ended. A maneuver passes only if the driver was given all its legs in order, just as they're written, and never gave up or had a step refused.
+- **Clearance.** In a maneuver that passes, every body has room from every obstacle at every step, and at least the margin.
+- **A rig's own bodies.** In a maneuver that passes, no two that are tested against each other are within 4 cm at any step. If a rig is said to hit itself, the two that are named are such a pair, and were that close. The report is of the first such hit, names the pair nearest the front, and places it at the tractor's rear axle. No later failure is reported instead.
 - **What's listed.** Each obstacle that comes within 2 m of the margin is listed once, with no more room than the rig had. The first is one that the rig came closest to, to the millimeter, and it's the one that a brief row names.
 - **Slots.** An entry that passes starts with the whole rig clear of its slot, and ends with every trailer inside it, or the tractor if there's no trailer. An exit that passes ends with the whole rig clear.
-- **Gates.** In a plan with gates, an entry passes only if it comes in by one that's open that way, and an exit only if it leaves by one. Each keeps the margin from every gate that's for the other direction only.
-- **Why a maneuver fails.** It's only because the driver gave up, the rig didn't start or end where it had to, it really used no gate, it really hit itself, or a body really had too little room from an obstacle in the plan, a full slot or a gate that's closed to it. A step is refused for steering exactly when its arc needs more than the lock.
-- **Usable slots.** Each slot gets one verdict, from its own entries and exits. It's `usable` exactly when an entry passed, and so did an exit from just where that entry ended. Both kept the plan's margin from every fence, post and parked trailer, and from every other slot, and in neither did the rig hit itself. In a plan with gates, the rig came in by one and left by one. All of that holds for found routes too.
-- **`--find`** searches for just those slots that are being checked and that a rig's drawn routes don't make `usable`. What it proposes is tried as drawn routes are. It never makes a verdict worse, and leaves none of those slots `untried`. Nothing is proved of the search itself.
-- **Through routes** are each tried by each rig that's checked, unless `--slot` is given. They pass only if they keep the plan's margin from all of those, with every slot full.
-- **The summary.** Each rig's rows are made from that rig's verdicts, and name each slot once, under its own verdict. `--rig` and `--slot` take nothing out of the yard, and don't change its margin. The rigs that are checked are just those that were asked for.
+- **Gates.** In a plan with gates, an entry passes only if the rig starts behind the line of a gate that's open inward, and the tractor's rear axle comes in between its posts. An exit passes only if that axle goes out between the posts of a gate that's open outward, and the rig ends behind its line. Entries keep the margin from `only out` gates, and exits from `only in` gates.
+- **Why a maneuver fails.** Either the driver gave up, or the fault is real: the rig started or ended in the wrong place, used no gate, hit itself, or had too little room from an obstacle, a full slot or a gate that's closed to it. A step is refused for steering exactly when its arc needs more than the lock.
+- **Usable slots.** Each slot gets one verdict, from its own entries and exits. It's `usable` exactly when an entry passed, and so did an exit from just where that entry ended. Both kept the plan's margin from every fence, post and parked trailer, and from every other slot, and in neither did the rig hit itself. Both kept the rule for gates above. All of that holds for found routes too.
+- **`--find`** searches for a slot that's being checked just if the rig's drawn routes don't make it `usable`, and then never leaves it `untried`. What it proposes is tried as drawn routes are, and never makes a verdict worse. Nothing is proved of the search itself.
+- **Through routes** are each tried by each rig that's checked, unless `--slot` is given. They pass only if they keep the plan's margin from every fence, post, parked trailer and slot.
+- **The summary.** Each rig's rows are made from that rig's verdicts, with each slot once, under its own verdict.
+- **`--rig` and `--slot`** take nothing out of the yard, and don't change its margin. The rigs that are checked are just those that were asked for.
 
 ### Where the proofs stop
+- **They don't say that a rig gets to or from the street.** A gate's line runs on past its posts, so part of an L-shaped yard can be behind it, as the ground before an inner gate is. A route that starts or ends there can make a slot `usable`, and `--find` may pick one. In such a yard, look at where each route starts and ends.
 - **One fact of geometry is assumed** wherever room from an obstacle is promised: if no corner of a body moves 4 cm, its gap to an obstacle shrinks by no more than 4 cm. It's tested at that limit, and on driven tracks.
 - **They speak of the steps.** That 2 cm covers the movement between two steps is only tested, against steps ten times as fine, on driven tracks with each kind of obstacle. So is the 4 cm between a rig's own bodies.
 - **They use the program's own geometry** for a body's outline, the gap between two shapes, whether one is inside another or within 4 cm of it, which side of a gate a rig is on, whether a step passes between its posts, and how far a corner has moved. A slip there would leave them true, so tests check those against separate calculations.
-- **They let the driver give up.** One that failed every route would leave them true, so that it finishes the routes that it should is only tested.
+- **They don't say that the driver steers well.** It's only tested that it follows the waypoints to the end of each leg, and doesn't give up on a route that it should finish.
 - They say nothing about a run that crashes or never ends.
 
 ### Checked at run time
@@ -188,9 +190,10 @@ The proofs begin with a plan that has been read, and end with the values that go
 - How rigs move, against the known answers for a circle and a tractrix, and that no wheel slides and no hitch parts.
 - The steering rule, and where `park` stops. Random road rigs of up to three trailers settle onto a straight route in either gear, and a truck and a semi get past small jogs.
 - Reading the plan, with the range of each number, making posts of a gate's ends, and refusing slots that overlap.
+- That the options leave the right routes to be tried, and the right slots to be searched for: all of them, or just one slot's with `--slot`.
 - What the search finds, and how long it takes, on the yards in test/find.sh and test/find_large.sh.
 - That found lines give the same rows when they're pasted in. A found route is read back from its lines before it's tried.
 - That a search gives the same report each time, and the same routes with `--slot`.
-- The printed report: its tables, their rounding, the peak angles, and, beyond what's said above, which failure comes first and where. On random plans, its verdicts and clearances are compared with those of a model that has its own geometry (src/model.tests), and so are the hits of random rigs on themselves.
+- The printed report: its tables, their rounding, the summary's counts, the peak angles, and, beyond what's said above, which failure comes first and where. On random plans, its verdicts and clearances are compared with those of a model that has its own geometry (src/model.tests), and so are the hits of random rigs on themselves.
 - That `--brief` rounds down, and changes nothing but the clearances of maneuvers that pass. The proofs about maneuvers and verdicts hold with it as without it.
 - The drawing.
