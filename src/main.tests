@@ -445,3 +445,40 @@ test "--brief makes no difference to --summary, and is in the help" with scenari
     expect run_command("--help").stdout.contains("\n  --brief ")
   })
 }
+
+// Returns the rows of the summary, without the rig's name and with single spaces.
+fn verdicts_on(plan: Str) -> List<Text> {
+  report.write(parser.parse(plan), 30).summary
+    .lines()[3..]
+    .map(row => row.words().list()[1..].join(" "))
+}
+
+test "close waypoints at a leg's end don't take a rig round a post, or into a fence" {
+  plan = sleeper + """
+    margin 0.15
+    slot A at 0,0 heading west length 17 width 4
+    slot B at 0,20 heading west length 17 width 4
+    post lamp at 46,-0.8 radius 0.1
+    fence left 5,22 60,22
+    fence right 5,18 60,18
+    entry in for A,B from @25,0 heading east
+      reverse park
+    exit out for A
+      forward 40,0 40.02,0.01
+    exit trace for B
+      forward 10,20.02 20,19.97 30,20.01 38,20 39.5,20.02 39.9,19.98 40,20.02
+    """
+  expect verdicts_on(plan) == ["usable 1 of 2 B", "trapped 1 of 2 A"]
+}
+
+test "a waypoint that's 4 cm off center, just before park, doesn't cost a slot" {
+  plan = sleeper + """
+    margin 0.15
+    row A count 3 step 4.62,0 at 0,0 heading 60 length 17 width 4
+    entry in for A2 from @-15,-25.98 heading 240
+      reverse @6.8,11.7 park
+    exit out for A2
+      forward @-15,-25.98
+    """
+  expect verdicts_on(plan) == ["usable 1 of 3 A2", "untried 2 of 3 A1 A3"]
+}
