@@ -1,7 +1,8 @@
 import random
-import ./geometry { point, toward }
+import ./geometry { Shape, point, toward }
+import ./parser
 import ./rigs { Axle }
-import ./samples { at_origin, between, double, extreme, random_rig, semi, trailer, truck }
+import ./samples { at_origin, between, double, extreme, random_rig, semi, sleeper, trailer, truck }
 import ./tracks { Overrun }
 
 fn driven(rig: Rig, gear: Gear, radius: F64, pairs: [(F64, F64)]) -> Track {
@@ -82,6 +83,51 @@ test "a route is driven to its end, whichever way its small jogs point" (seed: u
 
   follow(edit track, gear, waypoints, extreme(edit rng, 0.5, 40.0))
   expect (track.end().axles[leading_body(rig, gear)].at - end).length() < 0.1
+}
+
+// Returns waypoints that are each up to 5 cm off a line. The last is `length` along it, and the
+// others are anywhere from a centimeter to the whole leg before that.
+fn wobbly_line(edit rng: random.Rng, from: Point, along: Point, length: F64) -> List<Point> {
+  var distances: List<F64> = [length]
+  for _ in 0..[1, 1, 2, 5][rng.below(4)] {
+    distances.push(length - 0.01 * (length * 100.0).pow(rng.float()))
+  }
+
+  distances
+    .sorted_by(it => it)
+    .map(
+      distance => from + along * distance + along.perpendicular() * extreme(edit rng, -0.05, 0.05)
+    )
+}
+
+test "a rig keeps within 30 cm of a straight leg, however close its waypoints are" (seed: u64) {
+  var rng = random.new(seed)
+  rig = parser.parse(sleeper).rigs[0]
+  for gear in Gear.all {
+    start = rig.straight_pose(Axle(point(0.0, 0.0), between(edit rng, -3.2, 3.2)))
+    (from, along) = (start.axles[leading_body(rig, gear)].at, start.axles[0].facing * gear.sign)
+    length = extreme(edit rng, 20.0, 40.0)
+    points = wobbly_line(edit rng, from, along, length)
+    var track = Track(rig, start)
+    follow(edit track, gear, points, extreme(edit rng, 0.5, 40.0)) catch :doubles_back {
+      expect track.steps.is_empty() and points.size > 2
+      continue
+    }
+
+    // On the exact line, each body sweeps its own outline, made longer by the leg.
+    exact = rig.outlines(start).map(body => Shape {
+      ..body,
+      center: body.center + along * (length / 2.0),
+      half_length: body.half_length + length / 2.0,
+    })
+
+    expect (track.end().axles[leading_body(rig, gear)].at - (from + along * length)).length() < 0.3
+    for step in track.steps {
+      for body, outline in rig.outlines(step.pose) {
+        expect outline.corners().all(corner => exact[body].distance_to(corner) <= 0.3)
+      }
+    }
+  }
 }
 
 test "a rig that cuts off a hook at the end of its route hasn't arrived" {
