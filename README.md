@@ -141,6 +141,8 @@ In an entry or an exit, `@DX,DY` is a point that far east and north of the slot'
 
 Forward waypoints are for the tractor's rear axle, and reverse ones for the last trailer's axle. A leg begins wherever that axle is. The rule is pure pursuit: it steers that axle toward a point on the route a few meters ahead. A drawn route isn't changed for a better line, so a failure means that this route fails, and another may not. A reverse turn needs a few meters of straight before it, to set the hitch angle.
 
+Waypoints in a leg's last 10 m that are all within 15 cm of one straight run to its end are taken to be on that run. So a rounded waypoint just before `park`, or the trace of a truck that's slowing to a stop, doesn't swing the rig. In a leg that ends in a curve, that goes for the last meter.
+
 A step that needs more than full lock fails. So a leg that sets off at an angle can fail even on open ground, as one 27° from the tractor's heading does with a 42° lock. A first waypoint straight ahead helps.
 
 No part of a rig moves more than 4 cm in a step. Half of that is taken off every clearance, to cover the movement between steps, so a clearance may read up to about 3 cm low.
@@ -188,7 +190,7 @@ The proofs begin with a plan that has been read, and end with the values that go
 
 ### Only tested
 - How rigs move, against the known answers for a circle and a tractrix, and that no wheel slides and no hitch parts.
-- The steering rule, and where `park` stops. Random road rigs of up to three trailers settle onto a straight route in either gear, and a truck and a semi get past small jogs.
+- The steering rule, and where `park` stops. Random road rigs of up to three trailers settle onto a straight route in either gear, and a truck and a semi get past small jogs. A semi keeps within 30 cm of a straight leg whose waypoints are up to 5 cm off it, however close they are.
 - Reading the plan, with the range of each number, making posts of a gate's ends, and refusing slots that overlap.
 - That the options leave the right routes to be tried, and the right slots to be searched for: all of them, or just one slot's with `--slot`.
 - What the search finds, and how long it takes, on the yards in test/find.sh and test/find_large.sh.

@@ -1,11 +1,19 @@
 // The line that a rig tries to follow: straight runs between waypoints, joined by arcs.
-import ./geometry { Point, toward }
+import ./geometry { Point, Shape, toward }
 
 // An arc at a sharper corner would pass nowhere near its waypoint.
 const sharpest_corner = F64(136).to_radians()
 
 // Waypoints that are closer than this, in meters, are one place, with no direction between them.
 const same_place = 0.01
+
+// A course's end is made straight for the first of these lengths over which it very nearly is. The
+// second is for a course that ends in a curve. A last run of 10 m is left alone, even if rounding
+// has made it a little shorter.
+const straight_ends = [10.0 - 1e-6, 1.0]
+
+// Where waypoints are each up to 5 cm off a line, none is this far from the run between two others.
+const max_wobble = 0.15
 
 pub data Station { at: Point, facing: Point }
 
@@ -17,14 +25,12 @@ pub type Course { pieces: List<Piece> = [], pub readonly length: F64 = 0.0 }
 // Rounds each corner to `radius`, or to less where the runs beside it are too short for that.
 // Returns none if the waypoints double back.
 pub fn Course.through(waypoints: [Point], radius: F64) -> Course? {
-  points = without_repeats(waypoints)
+  given = without_repeats(waypoints)
+  points = with_straight_end(given)
+  if doubles_back(given) or doubles_back(points) { return none }
+
   runs = List.filled_by(points.size - 1, index => points[index + 1] - points[index])
-  turns = List.filled_by(points.size, index => {
-    if 0 < index < runs.size { angle_between(runs[index - 1], runs[index]) } else { 0.0 }
-  })
-
-  if turns.any(turn => turn.abs() >= sharpest_corner) { return none }
-
+  turns = turns_at(points)
   cuts = corner_cuts(runs, turns, radius)
   var course = Course {}
   for index, run in runs {
@@ -117,7 +123,36 @@ fn corner_cuts(runs: [Point], turns: [F64], radius: F64) -> List<F64> {
   cuts
 }
 
+fn turns_at(points: [Point]) -> List<F64> {
+  List.filled_by(points.size, index => {
+    if not 0 < index < points.size - 1 { return 0.0 }
+    angle_between(points[index] - points[index - 1], points[index + 1] - points[index])
+  })
+}
+
 fn angle_between(from: Point, to: Point) -> F64 { from.cross(to).atan2(from.dot(to)) }
+
+fn doubles_back(points: [Point]) -> Bool {
+  turns_at(points).any(turn => turn.abs() >= sharpest_corner)
+}
+
+// The driver looks past the end of a course, along its last run. If that's short, a centimeter's
+// error in a waypoint would point it meters to one side.
+fn with_straight_end(points: [Point]) -> List<Point> {
+  end = points[points.size - 1]
+  for length in straight_ends {
+    from = points.find_last_where(spot => (end - spot).length() >= length) else 0
+    if from + 2 >= points.size { break }
+    line = Shape.segment(points[from], end)
+    if points[from..].all(spot => line.distance_to(spot) <= max_wobble) {
+      // The first run keeps its length, since that may limit the radius of the corner before it.
+      run = min((points[from + 1] - points[from]).length(), 2.0 * line.half_length)
+      return without_repeats(points[..from + 1] + [points[from] + line.axis * run, end])
+    }
+  }
+
+  copy points
+}
 
 fn without_repeats(waypoints: [Point]) -> List<Point> {
   var points = List<Point>()

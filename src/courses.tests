@@ -34,6 +34,39 @@ test "a corner doubles back from 136 degrees, to either side" {
   expect (through([(0.0, 0.0), (20.0, 0.0), (end.x, end.y)]) is not none) == is_allowed
 }
 
+fn heading_past_end(pairs: [(F64, F64)]) -> F64 {
+  course = through(pairs) else panic("it doesn't double back")
+  facing = course.station(course.length + 1.0).facing
+  facing.y.atan2(facing.x).to_degrees()
+}
+
+test "a wobble at the end doesn't turn a course, even just after a corner" {
+  wobble = each((30.05, 7.98), (30.05, 8.04), (29.95, 7.5))
+  expect heading_past_end([(0.0, 0.0), (30.0, 0.0), wobble, (30.0, 8.0)]).is_near(90.0, 1e-6)
+  expect heading_past_end([(30.0, -30.0), wobble, (30.0, 8.0)]).is_near(90.0, 1e-6)
+}
+
+test "a last waypoint may be just short of the one before, unless that doubles back" {
+  expect heading_past_end([(0.0, 0.0), (20.1, 0.1), (20.0, 0.0)]).is_near(0.0, 1e-6)
+  expect through([(0.0, 0.0), (20.1, 0.05), (20.0, 0.0)]) is none
+}
+
+test "a short last run that's a real turn is kept, and so is the end of a traced curve" {
+  expect heading_past_end([(0.0, 0.0), (30.0, 0.0), (30.2, 0.2)]).is_near(45.0, 1e-6)
+  curve = List.filled_by(19, index => toward(F64(index * 5).to_radians()) * 12.0)
+  expect with_straight_end(curve) == curve
+}
+
+test "a last run of 10 m is kept, however slight its turn" {
+  points = [point(0.0, 0.0), point(22.05, 0.05), point(32.05, 0.05)]
+  expect with_straight_end(points) == points
+}
+
+test "a waypoint on the last straight still limits the corner before it" {
+  course = through([(0.0, 0.0), (30.0, 0.0), (30.0, 4.0), (30.0, 12.0)]) else panic("it's square")
+  expect course.length.is_near(34.0 + 2.0 * pi, 1e-9)
+}
+
 test "a course runs from its first waypoint to its last without a jump" (seed: u64) {
   var rng = random.new(seed), heading = 0.0, end = point(0.0, 0.0)
   var waypoints: List<Point> = [end]

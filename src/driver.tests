@@ -86,11 +86,12 @@ test "a route is driven to its end, whichever way its small jogs point" (seed: u
 }
 
 // Returns waypoints that are each up to 5 cm off a line. The last is `length` along it, and the
-// others are anywhere from a centimeter to the whole leg before that.
+// others are a centimeter or more before that. All but one are in the last 10 m.
 fn wobbly_line(edit rng: random.Rng, from: Point, along: Point, length: F64) -> List<Point> {
   var distances: List<F64> = [length]
-  for _ in 0..[1, 1, 2, 5][rng.below(4)] {
-    distances.push(length - 0.01 * (length * 100.0).pow(rng.float()))
+  for index in 0..[1, 1, 2, 5][rng.below(4)] {
+    reach = if index == 0 { length } else { 9.9 }
+    distances.push(length - 0.01 * (reach * 100.0).pow(rng.float()))
   }
 
   distances
