@@ -482,3 +482,49 @@ test "a waypoint that's 4 cm off center, just before park, doesn't cost a slot" 
     """
   expect verdicts_on(plan) == ["usable 1 of 3 A2", "untried 2 of 3 A1 A3"]
 }
+
+// The yard is L-shaped, and its southeast wing is behind the line of the main gate.
+const wing_yard = sleeper + """
+  margin 0.15
+  fence north 120,25 120,70 0,70 0,-40 200,-40 200,10 177,10
+  fence south 153,10 120,10 120,13
+  gate main at 120,19 heading west width 12
+  gate side at 165,10 heading south width 24
+  row A count 4 step 0,5 at 25,14 heading west length 17 width 4
+  entry street for A1,A2,A4 from 150,19 heading east
+    reverse 90,19 @25,0 park
+
+  """
+
+test "a rig that noses out of a gate, and starts or ends in the yard, hasn't used it" {
+  plan = wing_yard + """
+    entry wing for A3 from 160,-15 heading west
+      forward 60,-15 60,19 122,19
+      reverse 90,19 @25,0 park
+    exit shuffle for A1,A3
+      forward @25,0 90,19 125,19
+      reverse 80,19
+      forward 150,19
+    exit wing for A2
+      forward @25,0 90,19 122,19
+      reverse 50,19
+      forward 85,19 100,-15 160,-15
+    exit side for A4
+      forward @25,0 90,19 170,19 170,-25
+    """
+  printed = report_on(plan)
+  failures = printed.lines().filter(row => row.contains("FAILED"))
+  expect failures.map(row => row.words().list().join(" ")) == [
+    "A2 exit wing FAILED at 160.0,-15.0: the rig doesn't leave by a gate",
+    "A3 entry wing FAILED at 23.4,24.0: the rig doesn't come in by a gate",
+    "A4 exit side FAILED at 170.0,-25.0: the rig doesn't leave by a gate",
+  ]
+
+  expect verdicts_on(plan) == ["usable 1 of 4 A1", "trapped 2 of 4 A2 A4", "unreachable 1 of 4 A3"]
+}
+
+test "an exit hasn't left if it ends with its nose back in by another gate" {
+  (y, verdict) = each(("17.5", "usable"), ("13", "trapped"))
+  plan = "{wing_yard}exit side for A1\nforward @25,0 90,19 135,19 135,50 165,50 165,{y}"
+  expect verdicts_on(plan).has("{verdict} 1 of 4 A1")
+}
