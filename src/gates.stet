@@ -53,8 +53,6 @@ pub fn are_used(gates: [Gate], track: Track, direction: Direction) -> Bool {
 }
 
 fn Gate.is_used(self, track: Track, direction: Direction) -> Bool {
-  claim result == goes_through(track, self, direction)
-
   outer_end = match direction {
     :inward => 0
     :outward => track.steps.size
@@ -75,18 +73,36 @@ fn Gate.is_used(self, track: Track, direction: Direction) -> Bool {
 
 pub spec fn keeps_to_gates(track: Track, gates: [Gate], direction: Direction) -> Bool {
   opaque
-  gates.size == 0 or any gate in gates { goes_through(track, gate, direction) }
+  gates.size == 0 or any step in 0..track.steps.size {
+    is_outermost(track, gates, direction, step)
+      and any gate in gates { goes_through(track, gate, direction, step) }
+  }
 }
 
-// The gate is open in this direction, and the tractor's rear axle passes between its posts. The
-// whole rig is on its outer side at the start of a way in, or at the end of a way out.
-spec fn goes_through(track: Track, gate: Gate, direction: Direction) -> Bool {
+// The tractor's rear axle passes no gate before this step of a way in, or after it on a way out.
+spec fn is_outermost(track: Track, gates: [Gate], direction: Direction, step: Int) -> Bool {
+  every other in 0..track.steps.size {
+    if (if direction is :inward { other < step } else { other > step }) {
+      every gate in gates {
+        not passes(track, gate, :inward, other) and not passes(track, gate, :outward, other)
+      }
+    }
+  }
+}
+
+// The gate is open in this direction, and the rig passes it at this step. The whole rig is on its
+// outer side at the start of a way in, or at the end of a way out.
+spec fn goes_through(track: Track, gate: Gate, direction: Direction, step: Int) -> Bool {
   outer_end = if direction is :inward { 0 } else { track.steps.size }
   (gate.only is none or gate.only == direction)
     and (if gate.rig_depth(track.rig, track.pose(outer_end)) returns depth { depth <= 1e-9 })
-    and any step in 0..track.steps.size {
-      track.pose(step).axles.first() is some(from)
-        and track.pose(step + 1).axles.first() is some(to)
-        and gate.is_crossed(direction, from.at, to.at)
-    }
+    and passes(track, gate, direction, step)
+}
+
+// The tractor's rear axle goes between the gate's posts.
+spec fn passes(track: Track, gate: Gate, direction: Direction, step: Int) -> Bool {
+  0 <= step < track.steps.size
+    and track.pose(step).axles.first() is some(from)
+    and track.pose(step + 1).axles.first() is some(to)
+    and gate.is_crossed(direction, from.at, to.at)
 }

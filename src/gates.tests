@@ -1,7 +1,9 @@
+import math { tau }
 import random
-import ./geometry { point }
+import ./geometry { point, toward }
 import ./model
-import ./samples { between, driven_track }
+import ./tracks { Gear }
+import ./samples { at_origin, between, double, driven_track, extreme, semi, truck }
 
 // This shares no geometry with the program. Going in, the left post is on the left.
 fn model_says_used(track: Track, gate: Gate, direction: Direction) -> Bool {
@@ -49,4 +51,71 @@ test "a gate counts just when a plain model says that it does" (seed: u64) {
       expect are_used([gate], track, direction) == model_says_used(track, gate, direction)
     }
   }
+}
+
+// Returns the track of a rig that roams for about 100 m, mostly forward.
+fn roaming_track(edit rng: random.Rng) -> Track {
+  rig = [truck(), semi(), double()][rng.below(3)]
+  var track = Track(rig, at_origin(rig))
+  for _ in 0..6 {
+    gear: Gear = if rng.chance(0.7) { :forward } else { :reverse }
+    curvature = between(edit rng, -0.1, 0.1)
+    for _ in 0..rng.below(1500) {
+      _ = track.advance(gear, curvature, 1.0) catch :hitch(_) { break }
+    }
+  }
+
+  track
+}
+
+// Returns the corners of a yard with wings of any shape, counterclockwise.
+fn winged_yard(edit rng: random.Rng, middle: Point) -> List<Point> {
+  first = between(edit rng, 0.0, tau)
+  List.filled_by(7, corner => {
+    middle + toward(first + tau * F64(corner) / 7.0) * extreme(edit rng, 8.0, 50.0)
+  })
+}
+
+// A ray from a spot that's inside crosses the sides an odd number of times.
+fn is_in_yard(spot: Point, corners: [Point]) -> Bool {
+  var is_inside = false
+  for index, from in corners {
+    to = corners[(index + 1) % corners.size]
+    if (from.y > spot.y) != (to.y > spot.y)
+        and spot.x < from.x + (to.x - from.x) * (spot.y - from.y) / (to.y - from.y) {
+      is_inside = not is_inside
+    }
+  }
+
+  is_inside
+}
+
+// Each side of the yard is one wide gate, so that the rig may cross it anywhere.
+test "in a yard of any shape, a way in starts outside and a way out ends outside" (seed: u64) {
+  var rng = random.new(seed)
+  track = roaming_track(edit rng)
+  for _ in 0..60 {
+    near = track.pose(rng.below(track.steps.size + 1)).axles[0].at
+    corners = winged_yard(edit rng, near + point(rng.normal(), rng.normal()) * 15.0)
+    gates = List.filled_by(corners.size, index => {
+      side = corners[(index + 1) % corners.size] - corners[index]
+      middle = Axle(corners[index] + side / 2.0, side.x.atan2(-side.y))
+      Gate { name: "g{index}", middle, width: side.length() }
+    })
+
+    for (direction, steps) in [(Direction.inward, 0), (Direction.outward, track.steps.size)] {
+      if not are_used(gates, track, direction) or hits_a_post(track, corners) { continue }
+      expect model.bodies(track, steps).all(body => body.all(spot => not is_in_yard(spot, corners)))
+    }
+  }
+}
+
+fn hits_a_post(track: Track, posts: [Point]) -> Bool {
+  for steps in 0..=track.steps.size {
+    for body in track.rig.outlines(track.pose(steps)) {
+      if posts.any(post => body.distance_to(post) <= 0.02) { return true }
+    }
+  }
+
+  false
 }
