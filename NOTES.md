@@ -19,14 +19,16 @@
 13. `--brief` never changes whether a maneuver passes, or a slot's verdict.
 14. The obstacle that a brief row names is one that the rig came closest to.
 15. Close waypoints at a straight leg's end never swing a rig off it.
+16. In a yard that's fenced all round, with all its gates in that fence, a usable slot's entry starts outside, and its exit ends outside.
 
 ## Other rules
 - Only the trailers have to fit in a slot, or the tractor if it has none.
 - A full slot is blocked up to its lines.
 - A step that needs more than full lock fails.
 - An entry starts, and an exit ends, clear of its slot. In a plan with no gates, that's all that is asked of them.
-- In a plan with gates, an entry starts with the whole rig on the outer side of some gate's line, and the tractor's rear axle comes in between that gate's posts. In an exit that axle goes out between a gate's posts, and the whole rig ends on its outer side. A maneuver that doesn't, and has no other failure, fails at its end.
-- A gate's line runs on past its posts, and a rig that just touches it is still on the outer side. The axle has to pass between the posts once, and may go anywhere before or after that.
+- In a plan with gates, of all the times that the tractor's rear axle passes between any gate's posts, an entry's first is inward, by a gate that the whole rig starts outside. An exit's last is outward, by a gate that the whole rig ends outside. A maneuver that breaks this, and has no other failure, fails at its end.
+- So does an entry that starts, or an exit that ends, with the rig partly back in by another gate, though that axle hasn't passed it. Rule 16 needs that.
+- A gate's line runs on past its posts, and a rig that just touches it is still on the outer side. If the axle passes two gates in one step, either may count.
 - A gate cuts no gap in a fence. Its ends are posts of radius 0 in every maneuver. An `only in` gate is also a fence to exits, and an `only out` gate to entries. A gate is drawn over a fence that crosses it.
 - Through routes are also tried with every slot full. They needn't use a gate, and may pass a one-way gate in either direction.
 - `--find` needs a gate in and a gate out, which may be the same one. It searches only for the slots that a rig's drawn routes don't make usable, and none of those stays `untried`.

@@ -153,7 +153,7 @@ A rig can also hit itself, as in `trailer 1 hits trailer 3`. Both bodies move be
 
 ### Gates
 
-In a plan with gates, an entry starts with the whole rig on the outer side of some gate's line, and the tractor's rear axle comes in between that gate's posts. In an exit that axle goes out between a gate's posts, and the whole rig ends on its outer side. A maneuver that doesn't, and has no other failure, fails at its end with `the rig doesn't come in by a gate` or `the rig doesn't leave by a gate`. Through routes needn't use one.
+In a plan with gates, an entry starts with the whole rig on the outer side of some gate's line, and the tractor's rear axle comes in between that gate's posts. In an exit that axle goes out between a gate's posts, and the whole rig ends on its outer side. Of all the times that the axle passes between any gate's posts, that has to be an entry's first, or an exit's last. So a rig may back in and then go out again, but can't just nose out and end in a wing of the yard. Nor may it start or end with its nose or a trailer in by another gate. A maneuver that breaks any of this, and has no other failure, fails at its end with `the rig doesn't come in by a gate` or `the rig doesn't leave by a gate`. Through routes needn't use one.
 
 A gate cuts no gap in a fence, so end the fence at its posts. Those have a radius of 0, and are in the way of every maneuver. An `only in` gate is also a fence to exits, and an `only out` gate to entries. All are reported as `gate NAME`, and a gate is drawn as `=`.
 
@@ -167,7 +167,7 @@ The proofs begin with a plan that has been read, and end with the values that go
 - **A rig's own bodies.** In a maneuver that passes, no two that are tested against each other are within 4 cm at any step. If a rig is said to hit itself, the two that are named are such a pair, and were that close. The report is of the first such hit, names the pair nearest the front, and places it at the tractor's rear axle. No later failure is reported instead.
 - **What's listed.** Each obstacle that comes within 2 m of the margin is listed once, with no more room than the rig had. The first is one that the rig came closest to, to the millimeter, and it's the one that a brief row names.
 - **Slots.** An entry that passes starts with the whole rig clear of its slot, and ends with every trailer inside it, or the tractor if there's no trailer. An exit that passes ends with the whole rig clear.
-- **Gates.** In a plan with gates, an entry passes only if the rig starts behind the line of a gate that's open inward, and the tractor's rear axle comes in between its posts. An exit passes only if that axle goes out between the posts of a gate that's open outward, and the rig ends behind its line. Entries keep the margin from `only out` gates, and exits from `only in` gates.
+- **Gates.** In a plan with gates, an entry passes only if the rig starts behind the line of a gate that's open inward, and the tractor's rear axle comes in between its posts. An exit passes only if that axle goes out between the posts of a gate that's open outward, and the rig ends behind its line. That axle passes no gate earlier in the entry, or later in the exit, and the rig doesn't start or end partly in by another gate. Entries keep the margin from `only out` gates, and exits from `only in` gates.
 - **Why a maneuver fails.** Either the driver gave up, or the fault is real: the rig started or ended in the wrong place, used no gate, hit itself, or had too little room from an obstacle, a full slot or a gate that's closed to it. A step is refused for steering exactly when its arc needs more than the lock.
 - **Usable slots.** Each slot gets one verdict, from its own entries and exits. It's `usable` exactly when an entry passed, and so did an exit from just where that entry ended. Both kept the plan's margin from every fence, post and parked trailer, and from every other slot, and in neither did the rig hit itself. Both kept the rule for gates above. All of that holds for found routes too.
 - **`--find`** searches for a slot that's being checked just if the rig's drawn routes don't make it `usable`, and then never leaves it `untried`. What it proposes is tried as drawn routes are, and never makes a verdict worse. Nothing is proved of the search itself.
@@ -176,10 +176,10 @@ The proofs begin with a plan that has been read, and end with the values that go
 - **`--rig` and `--slot`** take nothing out of the yard, and don't change its margin. The rigs that are checked are just those that were asked for.
 
 ### Where the proofs stop
-- **They don't say that a rig gets to or from the street.** A gate's line runs on past its posts, so part of an L-shaped yard can be behind it, as the ground before an inner gate is. A route that starts or ends there can make a slot `usable`, and `--find` may pick one. In such a yard, look at where each route starts and ends.
+- **They don't say that a rig gets to or from the street.** It's only tested, on yards of random shapes, that the rule for gates makes a rig start and end outside a yard that's fenced all round. That needs every gate to be in that fence, and to point into the yard.
 - **One fact of geometry is assumed** wherever room from an obstacle is promised: if no corner of a body moves 4 cm, its gap to an obstacle shrinks by no more than 4 cm. It's tested at that limit, and on driven tracks.
 - **They speak of the steps.** That 2 cm covers the movement between two steps is only tested, against steps ten times as fine, on driven tracks with each kind of obstacle. So is the 4 cm between a rig's own bodies.
-- **They use the program's own geometry** for a body's outline, the gap between two shapes, whether one is inside another or within 4 cm of it, which side of a gate a rig is on, whether a step passes between its posts, and how far a corner has moved. A slip there would leave them true, so tests check those against separate calculations.
+- **They use the program's own geometry** for a body's outline, the gap between two shapes, whether one is inside another or within 4 cm of it, which side of a gate a rig is on, whether it stands partly in one, whether a step passes between its posts, and how far a corner has moved. A slip there would leave them true, so tests check those against separate calculations.
 - **They don't say that the driver steers well.** It's only tested that it follows the waypoints to the end of each leg, and doesn't give up on a route that it should finish.
 - They say nothing about a run that crashes or never ends.
 

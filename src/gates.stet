@@ -45,48 +45,90 @@ pub fn Gate.is_crossed(self, direction: Direction, from: Point, to: Point) -> Bo
     and @middle.facing.cross(inner - @middle.at).abs() < @width / 2.0
 }
 
+// Says whether a short move goes between the posts of any gate, either way.
+pub fn passes_any(gates: [Gate], from: Point, to: Point) -> Bool {
+  gates.any(gate => gate.is_crossed(:inward, from, to) or gate.is_crossed(:outward, from, to))
+}
+
+// Says whether a rig stands in the opening, with its front outside and some other part inside. A
+// rig that's on its way out, and has yet to bring its tractor's rear axle through, doesn't.
+pub fn Gate.is_straddled(self, rig: Rig, pose: Pose) -> Bool {
+  body = rig.outlines(pose).find_where(outline => outline.gap(@opening()) == 0.0) else return false
+  axle = pose.axles[body]
+  lead = if body == 0 { axle.at } else { axle.at + axle.facing * rig.body(body).wheelbase }
+  @depth(lead) <= max_outer_depth and @rig_depth(rig, pose) > max_outer_depth
+}
+
 // Says whether a rig comes in by one of the gates, or leaves by one. With no gates, it needn't.
 pub fn are_used(gates: [Gate], track: Track, direction: Direction) -> Bool {
   claim result == keeps_to_gates(track, gates, direction)
 
-  gates.is_empty() or gates.any(gate => gate.is_used(track, direction))
+  if gates.is_empty() { return true }
+  step = outermost_passing(gates, track, direction) else return false
+  outer_pose = track.pose(if direction is :inward { 0 } else { track.steps.size })
+  gates.any(gate => gate.is_used(track, direction, step))
+    and not gates.any(gate => gate.is_straddled(track.rig, outer_pose))
 }
 
-fn Gate.is_used(self, track: Track, direction: Direction) -> Bool {
+// Returns the first step of a way in that passes a gate, or the last such step of a way out.
+fn outermost_passing(gates: [Gate], track: Track, direction: Direction) -> Int? {
+  claim match result {
+    some(step) => 0 <= step < track.steps.size
+      and passes_a_gate(track, gates, step)
+      and is_outermost(track, gates, direction, step)
+    none => every step in 0..track.steps.size { not passes_a_gate(track, gates, step) }
+  }
+
+  var found: Int? = none
+  for step in 0..track.steps.size {
+    if passes_any(gates, track.pose(step).axles[0].at, track.pose(step + 1).axles[0].at) {
+      found = step
+      if direction is :inward { break }
+    }
+  }
+
+  found
+}
+
+fn Gate.is_used(self, track: Track, direction: Direction, step: Int) -> Bool {
+  require 0 <= step < track.steps.size
+  claim result == goes_through(track, self, direction, step)
+
   outer_end = match direction {
     :inward => 0
     :outward => track.steps.size
   }
 
-  if not (@allows(direction) and @rig_depth(track.rig, track.pose(outer_end)) <= max_outer_depth) {
-    return false
-  }
-
-  for step in 0..track.steps.size {
-    if @is_crossed(direction, track.pose(step).axles[0].at, track.pose(step + 1).axles[0].at) {
-      return true
-    }
-  }
-
-  false
+  @allows(direction)
+    and @rig_depth(track.rig, track.pose(outer_end)) <= max_outer_depth
+    and @is_crossed(direction, track.pose(step).axles[0].at, track.pose(step + 1).axles[0].at)
 }
 
 pub spec fn keeps_to_gates(track: Track, gates: [Gate], direction: Direction) -> Bool {
   opaque
-  gates.size == 0 or any step in 0..track.steps.size {
-    is_outermost(track, gates, direction, step)
-      and any gate in gates { goes_through(track, gate, direction, step) }
-  }
+  outer_end = if direction is :inward { 0 } else { track.steps.size }
+  gates.size == 0
+    or ((any step in 0..track.steps.size {
+      is_outermost(track, gates, direction, step)
+        and any gate in gates { goes_through(track, gate, direction, step) }
+    })
+      and every gate in gates {
+        if gate.is_straddled(track.rig, track.pose(outer_end)) returns straddles { not straddles }
+      })
 }
 
 // The tractor's rear axle passes no gate before this step of a way in, or after it on a way out.
 spec fn is_outermost(track: Track, gates: [Gate], direction: Direction, step: Int) -> Bool {
   every other in 0..track.steps.size {
     if (if direction is :inward { other < step } else { other > step }) {
-      every gate in gates {
-        not passes(track, gate, :inward, other) and not passes(track, gate, :outward, other)
-      }
+      not passes_a_gate(track, gates, other)
     }
+  }
+}
+
+spec fn passes_a_gate(track: Track, gates: [Gate], step: Int) -> Bool {
+  any gate in gates {
+    passes(track, gate, :inward, step) or passes(track, gate, :outward, step)
   }
 }
 

@@ -5,13 +5,9 @@ import ./model
 import ./tracks { Gear }
 import ./samples { at_origin, between, double, driven_track, extreme, semi, truck }
 
-// This shares no geometry with the program. Going in, the left post is on the left.
-fn model_says_used(track: Track, gate: Gate, direction: Direction) -> Bool {
-  Axle { at, heading, .. } = gate.middle
-  left = model.offset(at, heading, 0.0, gate.width / 2.0)
-  right = model.offset(at, heading, 0.0, -gate.width / 2.0)
-  outside = model.rectangle(at, heading, 900.0, 0.0, 1800.0)
-
+// This shares no geometry with the program. It follows an exit backward, so that either way the
+// first gate that's passed has to be passed inward.
+fn model_says_used(track: Track, gates: [Gate], direction: Direction) -> Bool {
   var path = List.filled_by(track.steps.size + 1, steps => track.pose(steps).axles[0].at)
   var outer_end = 0
   if direction is :outward {
@@ -19,38 +15,67 @@ fn model_says_used(track: Track, gate: Gate, direction: Direction) -> Bool {
     outer_end = track.steps.size
   }
 
-  var comes_through = false
+  bodies = model.bodies(track, outer_end)
   for step in 1..path.size {
     (from, to) = (path[step - 1], path[step])
-    if model.is_inside(from, outside)
-        and model.distance([from, from, to, to], [left, left, right, right]) == 0.0 {
-      comes_through = true
-    }
+    passed = gates.filter(gate => model.distance([from, from, to, to], opening_of(gate)) == 0.0)
+    if passed.is_empty() { continue }
+    return passed.any(gate => {
+      is_outside(from, gate) and bodies.all(body => body.all(corner => is_outside(corner, gate)))
+    })
   }
 
-  comes_through
-    and model.bodies(track, outer_end)
-      .all(body => body.all(corner => model.is_inside(corner, outside)))
+  false
 }
 
-test "a gate counts just when a plain model says that it does" (seed: u64) {
+fn opening_of(gate: Gate) -> model.Polygon {
+  model.rectangle(gate.middle.at, gate.middle.heading, 0.0, 0.0, gate.width)
+}
+
+fn is_outside(spot: Point, gate: Gate) -> Bool {
+  model.is_inside(spot, model.rectangle(gate.middle.at, gate.middle.heading, 900.0, 0.0, 1800.0))
+}
+
+fn gate_near(edit rng: random.Rng, track: Track) -> Gate {
+  axle = track.pose(rng.below(track.steps.size + 1)).axles[0]
+  at = axle.at + point(rng.normal(), rng.normal()) * 3.0
+  heading = axle.heading + F64(rng.below(2)) * 3.14 + 0.5 * rng.normal()
+  Gate { name: "g", middle: Axle(at, heading), width: between(edit rng, 4.0, 12.0) }
+}
+
+test "gates count just when a plain model says that they do" (seed: u64) {
   var rng = random.new(seed)
   track = driven_track(edit rng)
-  for _ in 0..30 {
-    axle = track.pose(rng.below(track.steps.size + 1)).axles[0]
-    at = axle.at + point(rng.normal(), rng.normal()) * 3.0
-    heading = axle.heading + F64(rng.below(2)) * 3.14 + 0.5 * rng.normal()
-    gate = Gate { name: "g", middle: Axle(at, heading), width: between(edit rng, 4.0, 12.0) }
+  for _ in 0..40 {
+    var gates: List<Gate> = [gate_near(edit rng, track)]
+    if rng.chance(0.25) { gates.push(gate_near(edit rng, track)) }
 
     // The program measures at the step after the crossing, which is the same unless a post is hit.
-    if track.outlines(0).any(body => gate.posts().any(post => body.distance_to(post) == 0.0)) {
-      continue
-    }
+    posts = gates.flat_map(gate => gate.posts().map(post => post))
+    if track.outlines(0).any(body => posts.any(post => body.distance_to(post) == 0.0)) { continue }
 
-    for direction in Direction.all {
-      expect are_used([gate], track, direction) == model_says_used(track, gate, direction)
+    for (direction, steps) in [(Direction.inward, 0), (Direction.outward, track.steps.size)] {
+      // The next tests are of rigs that stand in a second gate.
+      if gates.size > 1 and gates.any(gate => gate.is_straddled(track.rig, track.pose(steps))) {
+        continue
+      }
+
+      expect are_used(gates, track, direction) == model_says_used(track, gates, direction)
     }
   }
+}
+
+test "a rig straddles a gate if it's partly in from outside, and not if it's partly out" {
+  (x, y, degrees, is_straddled) = each(
+    (5.0, 0.0, 0.0, true),     // Its nose is in.
+    (-9.0, 0.0, 180.0, true),  // Its trailer is in.
+    (5.0, 0.0, 180.0, false),  // Its nose is out.
+    (-9.0, 0.0, 0.0, false),   // Its trailer is out.
+    (7.0, 0.0, 0.0, false),    // Its bumper is just on the line.
+    (5.0, 9.0, 0.0, false),    // It's beside the gate.
+  )
+  gate = Gate { name: "g", middle: Axle(point(x, y), degrees.to_radians()), width: 9.0 }
+  expect gate.is_straddled(semi(), at_origin(semi())) == is_straddled
 }
 
 // Returns the track of a rig that roams for about 100 m, mostly forward.

@@ -524,7 +524,7 @@ test "a rig that noses out of a gate, and starts or ends in the yard, hasn't use
 }
 
 test "an exit hasn't left if it ends with its nose back in by another gate" {
-  (y, verdict) = each(("17.5", "usable"), ("13", "trapped"))
+  (y, usable) = each(("17.5", "usable 1 of 4 A1"), ("13", "usable 0 of 4"))
   plan = "{wing_yard}exit side for A1\nforward @25,0 90,19 135,19 135,50 165,50 165,{y}"
-  expect verdicts_on(plan).has("{verdict} 1 of 4 A1")
+  expect verdicts_on(plan)[0] == usable
 }

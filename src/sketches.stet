@@ -2,7 +2,7 @@
 // gates, once for all the slots, and a fine one grows out of each slot. A sketch follows both to a
 // place where they meet. It isn't exact there, and no driver has tried it.
 import ./driver
-import ./gates { Direction, Gate }
+import ./gates { Direction, Gate, passes_any }
 import ./geometry { Point, Shape, point }
 import ./ground { Ground, floor }
 import ./maneuvers { first_parked_body }
@@ -37,6 +37,7 @@ pub fn Roads.new(
   gates = all_gates.filter(gate => gate.allows(direction))
   var roots = List<Node>()
   for index, gate in gates { roots.append(outside(ground.rig, gate, index, direction)) }
+  roots.retain(root => not gates.any(gate => gate.is_straddled(ground.rig, root.pose)))
 
   time: Time = if direction is :inward { :onward } else { :backward }
   tree = Tree(ground, time, 1.0, roots, gates, Shape.around(slots))
@@ -204,13 +205,7 @@ fn Roads.sketch(self, slot: Shape, near_slot: [Node], road: [Node]) -> Sketch? {
   }
 
   start = first[first.size - 1].pose
-  var from = start.axles[0].at, uses_gate = road[0].gate_ahead is none
-  for stop in stops {
-    uses_gate = uses_gate or gate.is_crossed(@direction, from, stop.pose.axles[0].at)
-    from = stop.pose.axles[0].at
-  }
-
-  if not uses_gate { return none }
+  if road[0].gate_ahead is not none and not @keeps_to(gate, start, stops) { return none }
   var legs = legs_through(@ground.rig, start, stops)
   if @direction is :inward and near_slot[near_slot.size - 1].cost == 0.0 {
     edit last = legs[legs.size - 1]
@@ -219,6 +214,22 @@ fn Roads.sketch(self, slot: Shape, near_slot: [Node], road: [Node]) -> Sketch? {
   }
 
   Sketch { start, legs, gate, cost: near_slot[0].cost + road[0].cost }
+}
+
+// Says whether this gate is the first that an entry passes, or the last for an exit, the right way.
+fn Roads.keeps_to(self, gate: Gate, start: Pose, stops: [Stop]) -> Bool {
+  var from = start.axles[0].at, is_kept = false
+  for stop in stops {
+    to = stop.pose.axles[0].at
+    if passes_any(@gates, from, to) {
+      is_kept = gate.is_crossed(@direction, from, to)
+      if @direction is :inward { break }
+    }
+
+    from = to
+  }
+
+  is_kept
 }
 
 fn legs_through(rig: Rig, start: Pose, stops: [Stop]) -> List<Leg> {

@@ -4,7 +4,7 @@
 // A rig can retrace any move in the other gear. So a tree can also grow back in time, from where
 // the rig should end up to all the poses that lead there.
 import math { tau }
-import ./gates { Gate }
+import ./gates { Gate, passes_any }
 import ./geometry { Point, Shape, point }
 import ./ground { Ground, floor, max_room }
 import ./moves { Steering }
@@ -204,7 +204,7 @@ fn Tree.move(self, ground: Ground, parent: Int, gear: Gear, turn: F64) -> Node? 
 
   @classify(ground, edit node, room)
   @pass_gates(from, edit node)
-  if @has_strayed(rig, node) or not @has_use_for(node) { return none }
+  if @has_strayed(rig, from, node) or not @has_use_for(node) { return none }
 
   // Most moves end where a cheaper one has, so the costly test of the way there comes last.
   for pose in poses {
@@ -246,11 +246,13 @@ fn Tree.pass_gates(self, parent: Node, edit node: Node) {
   }
 }
 
-// A rig stays where a plan can give its waypoints, and near its gate until it has gone in.
-fn Tree.has_strayed(self, rig: Rig, node: Node) -> Bool {
+// A rig stays where a plan can give its waypoints. Until it has gone in by its gate, it stays near
+// that, and passes no gate in any other way.
+fn Tree.has_strayed(self, rig: Rig, parent: Node, node: Node) -> Bool {
   at = node.pose.axles[0].at
   gate = node.gate_ahead else return at.max_abs_component() > max_meters
   @gates[gate].opening().distance_to(at) > rig.rough_length() + 10.0
+    or passes_any(@gates, parent.pose.axles[0].at, at)
 }
 
 // The driver has trouble setting off with its hitches bent, and more with each trailer.

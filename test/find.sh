@@ -260,3 +260,10 @@ Rig         Verdict   Count  Slots
 sleeper-53  usable   0 of 1
 sleeper-53  trapped  1 of 1  A
 END
+
+# With a street in place of the pocket, the rig has to turn into that, though the wing is nearer.
+sed 's/^fence lane .*/fence street 140,10 140,150/' yard > wider
+mv wider yard
+check_lines sleeper-53
+grep -q 'usable   1 of 1' found
+tail -n 1 lines | awk -F '[ ,]' '{ exit !($(NF - 1) > 120 && $NF > 10) }'
