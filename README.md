@@ -193,7 +193,7 @@ The proofs begin with a plan that has been read, and end with the values that go
 - The steering rule, and where `park` stops. Random road rigs of up to three trailers settle onto a straight route in either gear, and a truck and a semi get past small jogs. A semi keeps within 30 cm of a straight leg whose waypoints are up to 5 cm off it, however close they are.
 - Reading the plan, with the range of each number, making posts of a gate's ends, and refusing slots that overlap.
 - That the options leave the right routes to be tried, and the right slots to be searched for: all of them, or just one slot's with `--slot`.
-- What the search finds, and how long it takes, on the yards in test/find.sh and test/find_large.sh.
+- What the search finds, and how long it takes, on the yards in test/find.sh, test/find_streets.sh and test/find_large.sh.
 - That found lines give the same rows when they're pasted in. A found route is read back from its lines before it's tried.
 - That a search gives the same report each time, and the same routes with `--slot`.
 - The printed report: its tables, their rounding, the summary's counts, the peak angles, and, beyond what's said above, which failure comes first and where. On random plans, its verdicts and clearances are compared with those of a model that has its own geometry (src/model.tests), and so are the hits of random rigs on themselves.

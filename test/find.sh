@@ -2,35 +2,7 @@
 # Searches real yards with the built program, which is much quicker at it than a test's build.
 set -eu
 
-sleeper='rig sleeper-53
-  tractor wheelbase 6 width 2.5 front 1.2 rear 0.9 steering 42
-  trailer wheelbase 12.5 width 2.6 front 0.9 rear 2.75 hitch 0.3 fold 75'
-
-# Searches the file yard with these options. The summary's rows have to be those on standard input.
-expect_summary() {
-  { printf '== Slots ==\n\n'; cat; } > expected
-  "$PROGRAM" yard --find --summary "$@" > summary
-  diff expected summary
-}
-
-# Searches the file yard for one rig, and checks what holds of every search.
-check_lines() {
-  "$PROGRAM" yard --find --rig "$1" > found
-  grep -E '^(entry|exit|  forward|  reverse) ' found > lines
-
-  # Pasted in, the lines give each row of the table again.
-  cat yard lines | "$PROGRAM" --rig "$1" | tr -s ' ' > pasted
-  grep -E "^[^ ]+ +(entry|exit) found-$1 " found | tr -s ' ' > rows
-  [ "$(wc -l < rows)" -eq "$(grep -c '^e' lines)" ]
-  [ -z "$(grep FAILED rows)$(grep -vxFf pasted rows)" ]
-
-  # No route has more than seven legs.
-  awk '/^e/ { legs = 0 } /^ / && ++legs > 7 { exit 1 }' lines
-
-  # With --brief, a row that passes keeps its first clearance, less a digit. Nothing else changes.
-  sed -E '/FAILED/!s/(°  +(all over )?[0-9]+\.[0-9])[0-9]([^,]*).*/\1\3/' found > shortened
-  "$PROGRAM" yard --find --rig "$1" --brief | diff shortened -
-}
+. "$(dirname "$0")/searching.sh"
 
 # Only A1's drawn routes make it usable.
 cat > yard <<END
@@ -242,28 +214,3 @@ rig triple
 END
 check_lines triple
 grep -q 'usable   3 of 3' found
-
-# The way out opens on a pocket that's too small for the rig. The yard's southeast wing is behind
-# that gate's line, but a rig that ends there hasn't left.
-cat > yard <<END
-margin 0.15
-fence north 0,26 0,70 120,70 120,25
-fence south 0,14 0,-40 180,-40 180,10 120,10 120,13
-fence lane 128,10 128,26 120,26
-gate in at 0,20 heading east width 12 only in
-gate out at 120,19 heading west width 12 only out
-slot A at 50,0 heading south length 17 width 4
-$sleeper
-END
-expect_summary <<END
-Rig         Verdict   Count  Slots
-sleeper-53  usable   0 of 1
-sleeper-53  trapped  1 of 1  A
-END
-
-# With a street in place of the pocket, the rig has to turn into that, though the wing is nearer.
-sed 's/^fence lane .*/fence street 140,10 140,150/' yard > wider
-mv wider yard
-check_lines sleeper-53
-grep -q 'usable   1 of 1' found
-tail -n 1 lines | awk -F '[ ,]' '{ exit !($(NF - 1) > 120 && $NF > 10) }'
