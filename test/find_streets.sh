@@ -28,3 +28,17 @@ mv wider yard
 check_lines sleeper-53
 grep -q 'usable   1 of 1' found
 tail -n 1 lines | awk -F '[ ,]' '{ exit !($(NF - 1) > 120 && $NF > 10) }'
+
+# The street is 14 m wide and the rig is 22 m long, so it can't start square to the gate.
+cat > yard <<END
+margin 0.15
+fence yard 0,30 0,50 120,50 120,-18 0,-18 0,10
+fence street -14,-60 -14,90
+gate main at 0,20 heading east width 20
+slot A at 50,0 heading south length 17 width 4
+$sleeper
+END
+expect_summary <<END
+Rig         Verdict   Count  Slots
+sleeper-53  usable   1 of 1  A
+END
