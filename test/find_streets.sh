@@ -42,3 +42,52 @@ expect_summary <<END
 Rig         Verdict   Count  Slots
 sleeper-53  usable   1 of 1  A
 END
+check_lines sleeper-53
+
+# Writes a yard whose street runs north, on its west side. The arguments are the street's width, the
+# gate's width and heading, and any more lines. A gate that's at an angle is set back in the fence.
+street_yard() {
+  awk -v street="$1" -v width="$2" -v heading="$3" 'BEGIN {
+    east = width / 2 * sin(heading / 57.29578); north = width / 2 * cos(heading / 57.29578)
+    x = east < 0 ? -east : east
+    printf "fence north %f,%f 0,%f 0,190\n", x - east, 20 + north, 20 + north
+    printf "fence south %f,%f 0,%f 0,-160\n", x + east, 20 - north, 20 - north
+    printf "gate main at %f,20 heading %f width %f\n", x, heading, width
+    printf "fence street %f,-160 %f,190\n", -street, -street
+  }' > yard
+  cat >> yard <<END
+margin 0.15
+fence yard 0,50 120,50 120,-18 0,-18
+slot A at 50,0 heading south length 17 width 4
+$sleeper
+$4
+END
+}
+
+# The slot has to be usable, by an entry that starts with this heading.
+expect_start() {
+  "$PROGRAM" yard --find > found
+  grep -q 'usable   1 of 1' found && grep -qE "^entry .* heading $1\$" found || {
+    cat yard found
+    exit 1
+  }
+}
+
+# In a street of any width, and with either end of it closed, the rig comes from the other end.
+for street in 6 10 14 22; do
+  street_yard "$street" 20 0 "fence closed -$street,32 0,32"
+  expect_start 90
+  street_yard "$street" 20 0 "fence closed -$street,8 0,8"
+  expect_start -90
+done
+
+# It starts along the street even if the gate is at an angle to that.
+for heading in 15 -30 45; do
+  street_yard 10 20 "$heading" ''
+  expect_start '-?90'
+  check_lines sleeper-53
+done
+
+# Where there's room, it still starts square.
+street_yard 23 20 0 ''
+expect_start 0
