@@ -32,7 +32,8 @@
 - A gate cuts no gap in a fence. Its ends are posts of radius 0 in every maneuver. An `only in` gate is also a fence to exits, and an `only out` gate to entries. A gate is drawn over a fence that crosses it.
 - Through routes are also tried with every slot full. They needn't use a gate, and may pass a one-way gate in either direction.
 - `--find` needs a gate in and a gate out, which may be the same one. It searches only for the slots that a rig's drawn routes don't make usable, and none of those stays `untried`.
-- A found entry starts square to its gate, facing in. No found route changes gear more than six times. It's judged by every rule for a drawn one.
+- A found entry starts square to its gate, facing in. Where the rig has no room to stand there and roll straight in, it may start along the street, from either side. The street is taken to run with the longest thing across from the gate, or failing that with the gate's line.
+- No found route changes gear more than six times. It's judged by every rule for a drawn one.
 - A slot shows at most one found entry and one found exit, after its drawn routes, and no failed tries. The search looks for both first. Failing that, it pairs a found route with a drawn one, which is then listed again beside it.
 - A found entry parks from the mouth's side, centered if there's room for that. It changes gear outside its gate, or goes back out, only as a last resort. A found exit may leave at an angle, or in reverse.
 - The same plan always gives the same report. `--rig` and `--slot` don't change a checked slot's verdict or its found routes.

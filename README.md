@@ -108,7 +108,7 @@ sleeper-53  untried  7 of 8  A1 A2 A4 A5 A6 A7 A8
 
 The lines after the table can be pasted into the plan. There they pass for that rig without `--find`, with the same angles and clearances.
 
-The search backs in from either side, drives forward into a slot where there's room, goes round the ends of rows, turns round in a dead end, and pulls up where one reverse won't do. An entry starts square to its gate, and no route changes gear more than six times. Each found route is driven and judged just as a drawn one is. If the rig gets in but no way out is found, the slot is `trapped`, and the table says `no exit found`. If no entry passes, it's `unreachable`, and the table says `no entry found`.
+The search backs in from either side, drives forward into a slot where there's room, goes round the ends of rows, turns round in a dead end, and pulls up where one reverse won't do. An entry starts square to its gate or, where the street leaves no room for that, along the street from either side. No route changes gear more than six times. Each found route is driven and judged just as a drawn one is. If the rig gets in but no way out is found, the slot is `trapped`, and the table says `no exit found`. If no entry passes, it's `unreachable`, and the table says `no entry found`.
 
 The same plan always gives the same report, and `--rig` and `--slot` don't change a checked slot's verdict. On four cores, yards of 200 slots took from 2 to about 50 seconds for a rig.
 

@@ -57,9 +57,10 @@ test "a slot with no way in is unreachable" {
   expect found.ends_with("van  unreachable  1 of 1  A\n")
 }
 
-// A wall leaves no room to start square to the west gate, but this entry starts at an angle.
+// A crooked lane leaves no room to start square to the west gate, or alongside it, but this entry
+// starts at an angle.
 const skewed_entry = """
-  fence street -6.5,-9 -6.5,20
+  fence lane 0,10 -2.4,10 -2.4,5.2 -6,-1 -3,-2.7 0,2
   entry mine for A from -3.5,0.5 heading 60
     forward radius 6 -0.5,5.7 30,6
     reverse radius 6 20,6 park

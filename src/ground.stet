@@ -16,7 +16,7 @@ const max_squares = 128.0
 pub type Ground {
   pub readonly rig: Rig,
   pairs: List<(Int, Int)>,
-  shapes: List<Shape>,
+  pub readonly shapes: List<Shape>,
   least_gap: F64,  // the smallest gap to an obstacle that passes
   southwest: Point,
   square: F64,

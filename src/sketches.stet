@@ -18,6 +18,10 @@ const mismatch_cost = 8.0
 // A sketch's straight runs are within this many meters of the path that they stand for.
 const sketch_tolerance = 0.2
 
+// A rig is tried at this many distances from a gate across its street, and this many along it.
+const street_lanes = 24
+const street_places = 8
+
 pub data Sketch { start: Pose, legs: List<Leg>, gate: Gate, cost: F64 = 0.0 }
 
 // The ways from the gates to everywhere, or from everywhere to the gates.
@@ -36,7 +40,13 @@ pub fn Roads.new(
 ) -> Roads {
   gates = all_gates.filter(gate => gate.allows(direction))
   var roots = List<Node>()
-  for index, gate in gates { roots.append(outside(ground.rig, gate, index, direction)) }
+  for index, gate in gates {
+    roots.append(outside(ground.rig, gate, index, direction))
+    if not has_room_to_start_square(ground, gate) {
+      roots.append(along_street(ground, gate, index, direction))
+    }
+  }
+
   roots.retain(root => not gates.any(gate => gate.is_straddled(ground.rig, root.pose)))
 
   time: Time = if direction is :inward { :onward } else { :backward }
@@ -51,8 +61,8 @@ pub fn Roads.comes_near(self, slot: Shape) -> Bool {
   @tree.comes_near(slot, @ground.rig.rough_length())
 }
 
-// Returns poses just outside a gate. An entry starts square to it, but an exit may end at an angle,
-// or back out.
+// Returns poses just outside a gate. These entries start square to it, but an exit may end at an
+// angle, or back out.
 fn outside(rig: Rig, gate: Gate, index: Int, direction: Direction) -> List<Node> {
   angles: List<F64> = match direction {
     :inward => [0.0]
@@ -71,6 +81,51 @@ fn outside(rig: Rig, gate: Gate, index: Int, direction: Direction) -> List<Node>
         at = gate.middle.at + point(-depth - setback, across).rotate(gate.middle.facing)
         cost = setback + 0.3 * F64(lane.abs()) + 15.0 * aside.abs()
         roots.push(Node { pose: rig.straight_pose(Axle(at, heading)), cost, gate_ahead: index })
+      }
+    }
+  }
+
+  roots
+}
+
+// Says whether a rig can stand just outside a gate, and roll straight on between its posts.
+fn has_room_to_start_square(ground: Ground, gate: Gate) -> Bool {
+  outside(ground.rig, gate, 0, :inward).any(root => {
+    tractor = root.pose.axles[0]
+    run = -gate.rig_depth(ground.rig, root.pose)
+    in_gate = ground.rig.straight_pose(Axle(tractor.at + tractor.facing * run, tractor.heading))
+    ground.room(root.pose, 1.0) >= 0.0 and ground.room(in_gate, 1.0) >= 0.0
+  })
+}
+
+// Returns the directions in which a gate's street may run, likeliest first. Its far side is taken
+// to be the longest thing across from the gate.
+fn street_axes(ground: Ground, gate: Gate) -> List<Point> {
+  Axle { at, facing, .. } = gate.middle
+  straight_out = Shape.segment(at, at - facing * ground.rig.rough_length())
+  across = ground.shapes.filter(shape => shape.half_length > 0.0 and shape.gap(straight_out) == 0.0)
+  far_side = across.max_by(shape => shape.half_length) else return [facing.perpendicular()]
+  [far_side.axis, facing.perpendicular()]
+}
+
+// Returns poses in the street on either side of a gate. They face toward it for an entry, and away
+// from it for an exit.
+fn along_street(ground: Ground, gate: Gate, index: Int, direction: Direction) -> List<Node> {
+  (rig, middle, length) = (ground.rig, gate.middle, ground.rig.rough_length())
+  var roots = List<Node>()
+  for rank, axis in street_axes(ground, gate) {
+    across = axis.perpendicular() * -axis.cross(middle.facing).sign()
+    for along in [axis, -axis] {
+      facing = if direction is :inward { -along } else { along }
+      for lane in 0..street_lanes {
+        setback = length * F64(lane) / F64(street_lanes)
+        for place in 0..=street_places {
+          distance = (length + gate.width / 2.0) * F64(place) / F64(street_places)
+          at = middle.at + across * setback + along * distance
+          pose = rig.straight_pose(Axle(at, facing.y.atan2(facing.x)))
+          if gate.rig_depth(rig, pose) > -0.3 { continue }
+          roots.push(Node { pose, cost: 15.0 + 30.0 * F64(rank) + setback, gate_ahead: index })
+        }
       }
     }
   }

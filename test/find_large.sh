@@ -24,10 +24,18 @@ add_row F 120 north
 add_row G 154 south
 add_row H 166 north
 
-started=$(date +%s)
-"$PROGRAM" yard --find --summary > out
-[ $(($(date +%s) - started)) -lt 120 ]
+expect_verdicts_in_time() {
+  started=$(date +%s)
+  "$PROGRAM" yard --find --summary > out
+  [ $(($(date +%s) - started)) -lt 120 ]
 
-# The slots at the ends of a row can be entered from the side.
-[ "$(grep ' usable ' out | grep -oE ' [A-D][0-9]+' | wc -l)" -eq 100 ]
-[ "$(grep ' unreachable ' out | grep -oE ' [E-H][0-9]+' | wc -l)" -eq 92 ]
+  # The slots at the ends of a row can be entered from the side.
+  [ "$(grep ' usable ' out | grep -oE ' [A-D][0-9]+' | wc -l)" -eq 100 ]
+  [ "$(grep ' unreachable ' out | grep -oE ' [E-H][0-9]+' | wc -l)" -eq 92 ]
+}
+
+expect_verdicts_in_time
+
+# The same goes if the rig has to start along a street.
+echo 'fence street -14,-100 -14,200' >> yard
+expect_verdicts_in_time
