@@ -528,3 +528,19 @@ test "an exit hasn't left if it ends with its nose back in by another gate" {
   plan = "{wing_yard}exit side for A1\nforward @25,0 90,19 135,19 135,50 165,50 165,{y}"
   expect verdicts_on(plan)[0] == usable
 }
+
+test "in a 200 m yard, a trapped slot isn't drawn as usable, nor a usable one as not" {
+  trapped = each("A1", "A2")
+  others = ["A1", "A2", "A3", "A4", "A5", "A6"].filter(name => name != trapped).join(",")
+  plan = sleeper + """
+    fence yard 0,0 0,60 200,60 200,0
+    row A count 6 step 0,3.66 at 100,10 heading east length 17 width 3.66
+    entry in for A from @-25,0 heading west
+      reverse park
+    exit out for {others}
+      forward @-30,0
+    """
+  rows = report.write(parser.parse(plan), 100).text().lines()[10..15]
+  expect rows.map(row => row[58..68])
+    == ["+++A6+++++", "+++A5+++++", "+++A4+++++", "+++A3+++++", "---{trapped}-----"]
+}
