@@ -133,8 +133,9 @@ test "a slot's name isn't cut short by its neighbor's" {
   expect Drawing { cell_width: 2.0 }.finish(plan, Map()).contains("|A10--\n")
 }
 
-test "each name in a row of slots is drawn whole, or not at all" (seed: u64) {
-  var rng = random.new(seed), plan = Plan {}
+// Returns a row of slots at any angle. Each one's name repeats a letter that's its own.
+fn lettered_row(edit rng: random.Rng) -> Plan {
+  var plan = Plan {}
   axis = geometry.toward(F64(rng.below(24) * 15).to_radians())
   for index, letter in ["J", "K", "L", "M", "N"] {
     mouth = axis.perpendicular() * (4.0 * F64(index))
@@ -143,8 +144,37 @@ test "each name in a row of slots is drawn whole, or not at all" (seed: u64) {
     }
   }
 
+  plan
+}
+
+test "each name in a row of slots is drawn whole, or not at all" (seed: u64) {
+  var rng = random.new(seed)
+  plan = lettered_row(edit rng)
   picture = Drawing { cell_width: F64(1 + rng.below(8)) / 2.0 }.finish(plan, Map())
   for name, _ in plan.slots { expect picture.contains(name) == picture.contains(name[..1]) }
+}
+
+test "a character shows a usable slot just if all the slots that share it are usable" (seed: u64) {
+  var rng = random.new(seed)
+  plan = lettered_row(edit rng)
+  verdicts = Map.of(plan.slots.keys(), name => (name, Verdict.all[max(rng.below(7) - 3, 0)]))
+  ground = Drawing { cell_width: between(edit rng, 0.5, 6.0) }
+  var sharers = Map<Cell, List<Text>>()
+  for name, slot in plan.slots {
+    for cell in ground.cells_of(slot.shape) { sharers.get_or_insert(cell, []).push(name) }
+  }
+
+  west = try sharers.map(((column, _), _) => column).min()
+  north = try sharers.map(((_, row), _) => row).max()
+  lines = ground.finish(plan, verdicts).lines()
+  for (column, row), names in sharers {
+    line = lines[north - row]
+    mark = line[(try line.find('|')) + 1 + column - west]
+    shows_usable =
+      mark == '+' or names.any(name => name[0] == mark and verdicts.get(name) == :usable)
+    expect shows_usable == names.all(name => verdicts.get(name) == :usable)
+    expect mark is '+' | '-' or names.any(name => name[0] == mark)
+  }
 }
 
 test "a long number on the axis doesn't put a kink in a fence" {
