@@ -51,16 +51,26 @@ pub fn Drawing.add_visits(edit self, visits: [Visit]) {
 
 // Draws the yard over the swept ground, and returns the picture.
 pub fn Drawing.finish(take self, plan: Plan, verdicts: Map<Text, Verdict>) -> Text {
-  for name, slot in plan.slots {
-    @fill(slot.shape, if verdicts.get(name) is some(:usable) { '+' } else { '-' })
+  // A character that slots share is `+` only if all of them are usable.
+  for mark in ['+', '-'] {
+    for name, slot in plan.slots {
+      if slot_mark(verdicts.get(name)) == mark { @fill(slot.shape, mark) }
+    }
   }
 
   var lettered = Set<Cell>()
-  for name, slot in plan.slots { @label(slot.shape, name, edit lettered) }
+  for name, slot in plan.slots {
+    @label(slot.shape, name, slot_mark(verdicts.get(name)), edit lettered)
+  }
+
   for obstacle in plan.obstacles { @fill(obstacle.shape, mark_for(obstacle.kind)) }
   for gate in plan.gates { @fill(gate.opening(), mark_for(:gate)) }
   for spot in @failures { @marks[@cell_at(spot)] = 'X' }
   if @marks.is_empty() { "There's nothing to draw.\n" } else { @text() }
+}
+
+fn slot_mark(verdict: Verdict?) -> Char {
+  if verdict is some(:usable) { '+' } else { '-' }
 }
 
 table mark_for(kind: Kind) -> Char {
@@ -82,12 +92,12 @@ fn Drawing.fill(edit self, shape: Shape, mark: Char) {
   for cell in @cells_of(shape) { @marks[cell] = mark }
 }
 
-// Writes a name across the middle of a shape, if it fits there beside the other names.
-fn Drawing.label(edit self, shape: Shape, name: Str, edit lettered: Set<Cell>) {
+// Writes a name across the middle of a shape, if it fits there over nothing but the shape's mark.
+fn Drawing.label(edit self, shape: Shape, name: Str, mark: Char, edit lettered: Set<Cell>) {
   letters = name.char_list()
   (middle, row) = @cell_at(shape.center)
   first = middle - letters.size / 2
-  cells = @cells_of(shape)
+  cells = @cells_of(shape).filter(cell => @marks.get(cell) == mark)
   for start in [first, first + 1] {
     span = List.filled_by(letters.size, index => (start + index, row))
     if span.any(cell => lettered.has(cell) or not cells.has(cell)) { continue }
