@@ -544,3 +544,13 @@ test "in a 200 m yard, a trapped slot isn't drawn as usable, nor a usable one as
   expect rows.map(row => row[58..68])
     == ["+++A6+++++", "+++A5+++++", "+++A4+++++", "+++A3+++++", "---{trapped}-----"]
 }
+
+test "a fence doesn't cut A21 down to A2" {
+  plan = sleeper + """
+    fence yard 0,40 0,-18 105.03,-18 105.03,40
+    row A count 21 step 3.66,0 at 30,0 heading south length 17 width 3.66
+    """
+  expect report.write(parser.parse(plan), 100)
+    .text()
+    .contains(" A1--A2-A3-A4--A5-A6-A7--A8-A9-A10-A11A12A13-A14A15A16-A17A18A19A20---#\n")
+}
