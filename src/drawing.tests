@@ -1,8 +1,9 @@
 import random
+import ./gates { Gate }
 import ./model
 import ./plans { Obstacle, Slot, Trip }
 import ./rigs { Axle }
-import ./samples { at_origin, between, driven_track, leg, post, semi }
+import ./samples { at_origin, between, driven_track, leg, post, random_obstacle, semi }
 
 fn slot_at(x: F64) -> Slot {
   Slot { shape: Shape.rectangle(point(x, -3.0), point(0.0, -1.0), 6.0, 4.0) }
@@ -152,6 +153,28 @@ test "each name in a row of slots is drawn whole, or not at all" (seed: u64) {
   plan = lettered_row(edit rng)
   picture = Drawing { cell_width: F64(1 + rng.below(8)) / 2.0 }.finish(plan, Map())
   for name, _ in plan.slots { expect picture.contains(name) == picture.contains(name[..1]) }
+}
+
+test "nothing that's drawn across a row cuts a name, or is hidden by one" (seed: u64) {
+  var rng = random.new(seed)
+  var plan = lettered_row(edit rng), ground = Drawing { cell_width: between(edit rng, 0.5, 3.0) }
+  for _, slot in plan.slots {
+    spot = slot.shape.center + point(rng.normal(), rng.normal()) * ground.cell_width
+    match rng.below(4) {
+      0 => ground.failures.push(spot)
+      1 => plan.gates.push(Gate { name: "g", middle: Axle(spot, rng.normal()), width: 6.0 })
+      else => plan.obstacles.push(random_obstacle(edit rng, spot))
+    }
+  }
+
+  picture = ground.finish(plan, Map())
+  for name, _ in plan.slots { expect picture.contains(name) == picture.contains(name[..1]) }
+
+  // With slots whose names are too long to be written, only the letters are different.
+  plan.slots = Map.of_pairs(plan.slots.map((name, slot) => (name.repeat(99), slot)))
+  var unnamed = copy picture
+  for letter in ["J", "K", "L", "M", "N"] { unnamed = unnamed.replace(letter, "-") }
+  expect unnamed == ground.finish(plan, Map())
 }
 
 test "a character shows a usable slot just if all the slots that share it are usable" (seed: u64) {
