@@ -20,7 +20,7 @@
 14. The obstacle that a brief row names is one that the rig came closest to.
 15. Close waypoints at a straight leg's end never swing a rig off it.
 16. In a yard that's fenced all round, with all its gates in that fence, a usable slot's entry starts outside, and its exit ends outside.
-17. The drawing never shows a slot as usable when it isn't.
+17. The drawing never shows a slot as usable when it isn't, and never shows part of a name.
 
 ## Other rules
 - Only the trailers have to fit in a slot, or the tractor if it has none.
@@ -41,7 +41,7 @@
 - A search of 200 slots takes under two minutes for a rig, even if many can't be reached.
 - A maneuver reports only its first failure, and its swept ground is drawn up to there. If an obstacle is too close, the place given is the point of it that's nearest to the rig. Otherwise it's the tractor's rear axle.
 - At the same step, an obstacle is reported before a rig that hits itself, and that before a driver who gives up or a rig that ends in the wrong place. Among pairs of bodies, `A hits B` names the one whose A is nearest the front, and then whose B is.
-- In the drawing, a character that several slots share is `+` only if all of them are usable. A usable slot's name isn't written over a `-`.
+- In the drawing, a character that several slots share is `+` only if all of them are usable. A usable slot's name isn't written over a `-`. A name is left out if it doesn't fit at its slot's middle, or one character east of that, clear of other names and of any fence, post, parked trailer, gate or `X`.
 - A body that comes within 2 cm of an obstacle counts as hitting it, since it could have between steps.
 - A maneuver that passes lists each obstacle within 2 m of the margin. If there's none, it reads `all over` the margin plus 2 m, rounded down to the centimeter. Obstacles of one kind that share a name are listed as one. Clearances and a rig's limits are rounded down, and other angles up.
 - With `--brief`, a maneuver that passes gives only the clearance that it would list first, which also settles a tie. That, or the number after `all over`, is rounded down to a tenth of a meter, and has one decimal.

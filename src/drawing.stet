@@ -58,14 +58,16 @@ pub fn Drawing.finish(take self, plan: Plan, verdicts: Map<Text, Verdict>) -> Te
     }
   }
 
+  for obstacle in plan.obstacles { @fill(obstacle.shape, mark_for(obstacle.kind)) }
+  for gate in plan.gates { @fill(gate.opening(), mark_for(:gate)) }
+  for spot in @failures { @marks[@cell_at(spot)] = 'X' }
+
+  // Names come last, so that nothing is drawn over part of one.
   var lettered = Set<Cell>()
   for name, slot in plan.slots {
     @label(slot.shape, name, slot_mark(verdicts.get(name)), edit lettered)
   }
 
-  for obstacle in plan.obstacles { @fill(obstacle.shape, mark_for(obstacle.kind)) }
-  for gate in plan.gates { @fill(gate.opening(), mark_for(:gate)) }
-  for spot in @failures { @marks[@cell_at(spot)] = 'X' }
   if @marks.is_empty() { "There's nothing to draw.\n" } else { @text() }
 }
 
