@@ -1,7 +1,7 @@
 # Notes
 
 ## Open questions
-- **Is it all right that `--brief` rounds down?** It was asked to give the nearest tenth of a meter. But then a rig that passes a post at 0.48 m would be told 0.5, which breaks rule 3. So where the nearest tenth is above the clearance, it gives the tenth below. A row can then read less than the margin, or `0.0`, though its maneuver passed.
+- **Should a rig that stands partly in by a second gate fail?** The rule for gates speaks only of the tractor's rear axle. An exit that goes out by one gate, and stops with its nose or trailer in by another, meets that rule but doesn't end outside, as rule 16 asks. So it fails, and so does an entry that starts like that.
 
 ## Rules that must always hold
 1. A maneuver never passes if it needs more steering than the tractor has, or folds a hitch past its limit.
@@ -28,7 +28,7 @@
 - A step that needs more than full lock fails.
 - An entry starts, and an exit ends, clear of its slot. In a plan with no gates, that's all that is asked of them.
 - In a plan with gates, of all the times that the tractor's rear axle passes between any gate's posts, an entry's first is inward, by a gate that the whole rig starts outside. An exit's last is outward, by a gate that the whole rig ends outside. A maneuver that breaks this, and has no other failure, fails at its end.
-- So does an entry that starts, or an exit that ends, with the rig partly back in by another gate, though that axle hasn't passed it. Rule 16 needs that.
+- So does an entry that starts, or an exit that ends, with the rig partly back in by another gate, though that axle hasn't passed it.
 - A gate's line runs on past its posts, and a rig that just touches it is still on the outer side. If the axle passes two gates in one step, either may count.
 - A gate cuts no gap in a fence. Its ends are posts of radius 0 in every maneuver. An `only in` gate is also a fence to exits, and an `only out` gate to entries. A gate is drawn over a fence that crosses it.
 - Through routes are also tried with every slot full. They needn't use a gate, and may pass a one-way gate in either direction.

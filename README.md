@@ -53,6 +53,10 @@ sleeper-53  untried  13 of 14  A1 A2 A3 A4 A5 A6 A7 B1 B2 B3 B4 B5 B6
 
 A slot is `usable` if an entry passes, and then an exit passes from where the rig stopped, both with every other slot full. It's `trapped` if the rig gets in but not out, `unreachable` if every entry fails, and `untried` if it has no entry or `--slot` left it out. `--summary` prints only that last section.
 
+A full slot holds a dropped trailer, with no tractor out in the aisle. It's blocked only up to its lines.
+
+In the drawing, a character that several slots share is `+` only if all of them are usable. A slot's name is written whole or left out, and a larger `--width` makes room for more.
+
 **In a plan with no gates, `usable` says nothing of the way from the street.** An entry need only start, and an exit end, clear of its slot, so even a slot in a closed pen can be `usable`. Give your [gates](#gates) to rule that out.
 
 `--brief` makes the table short enough to print. A maneuver that passes gives only its tightest clearance, which is the one that it would list first, so the entry above reads `0.4 slot A7`. If nothing is near, a margin of 0.3 gives `all over 2.3`. Both are rounded down to a tenth of a meter, and not to the nearest, so that you're never told of more room than there is. A row can therefore read less than the margin, or `0.0`, though its maneuver passed. The rest of the report is the same, and `--brief` goes with any other option.
@@ -155,6 +159,8 @@ A rig can also hit itself, as in `trailer 1 hits trailer 3`. Both bodies move be
 
 In a plan with gates, an entry starts with the whole rig on the outer side of some gate's line, and the tractor's rear axle comes in between that gate's posts. In an exit that axle goes out between a gate's posts, and the whole rig ends on its outer side. Of all the times that the axle passes between any gate's posts, that has to be an entry's first, or an exit's last. So a rig may back in and then go out again, but can't just nose out and end in a wing of the yard. Nor may it start or end with its nose or a trailer in by another gate. A maneuver that breaks any of this, and has no other failure, fails at its end with `the rig doesn't come in by a gate` or `the rig doesn't leave by a gate`. Through routes needn't use one.
 
+Any gate, even an inner one, counts as the way to the street. So a slot behind a customs check can be `usable` by routes that start and end just outside that check.
+
 A gate cuts no gap in a fence, so end the fence at its posts. Those have a radius of 0, and are in the way of every maneuver. An `only in` gate is also a fence to exits, and an `only out` gate to entries. All are reported as `gate NAME`, and a gate is drawn as `=`.
 
 ## What's proved, and what's tested
@@ -190,7 +196,7 @@ The proofs begin with a plan that has been read, and end with the values that go
 
 ### Only tested
 - How rigs move, against the known answers for a circle and a tractrix, and that no wheel slides and no hitch parts.
-- The steering rule, and where `park` stops. Random road rigs of up to three trailers settle onto a straight route in either gear, and a truck and a semi get past small jogs. A semi keeps within 30 cm of a straight leg whose waypoints are up to 5 cm off it, however close they are.
+- The steering rule, and where `park` stops. Random road rigs of up to three trailers settle onto a straight route in either gear, and a truck and a semi get past small jogs. A semi keeps within 30 cm of a straight leg of 20 to 40 m whose last waypoints are up to 5 cm off it, however close they are.
 - Reading the plan, with the range of each number, making posts of a gate's ends, and refusing slots that overlap.
 - That the options leave the right routes to be tried, and the right slots to be searched for: all of them, or just one slot's with `--slot`.
 - What the search finds, and how long it takes, on the yards in test/find.sh, test/find_streets.sh and test/find_large.sh.
@@ -198,4 +204,4 @@ The proofs begin with a plan that has been read, and end with the values that go
 - That a search gives the same report each time, and the same routes with `--slot`.
 - The printed report: its tables, their rounding, the summary's counts, the peak angles, and, beyond what's said above, which failure comes first and where. On random plans, its verdicts and clearances are compared with those of a model that has its own geometry (src/model.tests), and so are the hits of random rigs on themselves.
 - That `--brief` rounds down, and changes nothing but the clearances of maneuvers that pass. The proofs about maneuvers and verdicts hold with it as without it.
-- The drawing.
+- The drawing, with the marks of slots that share a character, and that names are whole.
