@@ -33,19 +33,20 @@ pub fn Gate.rig_depth(self, rig: Rig, pose: Pose) -> F64 {
   deepest
 }
 
-// Says whether a short move goes between the posts, in this direction.
+// Says whether a straight move goes between the posts, in this direction.
 pub fn Gate.is_crossed(self, direction: Direction, from: Point, to: Point) -> Bool {
   (outer, inner) = match direction {
     :inward => (from, to)
     :outward => (to, from)
   }
 
-  @depth(outer) <= max_outer_depth
-    and @depth(inner) > max_outer_depth
-    and @middle.facing.cross(inner - @middle.at).abs() < @width / 2.0
+  (before, after) = (@depth(outer), @depth(inner))
+  if not before <= max_outer_depth < after { return false }
+  on_line = outer.mix(inner, (max_outer_depth - before) / (after - before))
+  @middle.facing.cross(on_line - @middle.at).abs() < @width / 2.0
 }
 
-// Says whether a short move goes between the posts of any gate, either way.
+// Says whether a straight move goes between the posts of any gate, either way.
 pub fn passes_any(gates: [Gate], from: Point, to: Point) -> Bool {
   gates.any(gate => gate.is_crossed(:inward, from, to) or gate.is_crossed(:outward, from, to))
 }

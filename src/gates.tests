@@ -49,11 +49,6 @@ test "gates count just when a plain model says that they do" (seed: u64) {
   for _ in 0..40 {
     var gates: List<Gate> = [gate_near(edit rng, track)]
     if rng.chance(0.25) { gates.push(gate_near(edit rng, track)) }
-
-    // The program measures at the step after the crossing, which is the same unless a post is hit.
-    posts = gates.flat_map(gate => gate.posts().map(post => post))
-    if track.outlines(0).any(body => posts.any(post => body.distance_to(post) == 0.0)) { continue }
-
     for (direction, steps) in [(Direction.inward, 0), (Direction.outward, track.steps.size)] {
       // The next tests are of rigs that stand in a second gate.
       if gates.size > 1 and gates.any(gate => gate.is_straddled(track.rig, track.pose(steps))) {

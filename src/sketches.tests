@@ -1,5 +1,5 @@
 import ./parser
-import ./samples { lane_yard, van }
+import ./samples { lane_yard, sleeper, van }
 import ./survey
 
 fn sketches_for(text: Str, direction: Direction, gear: Gear) -> List<Sketch> {
@@ -42,4 +42,19 @@ test "there's no sketch into a slot that's fenced off, or too short" {
 test "a path keeps only its corners" {
   path = [(0.0, 0.0), (4.0, 0.1), (8.0, 0.0), (8.0, 4.0), (8.0, 8.0)].map(((x, y)) => point(x, y))
   expect corners_of(path) == [path[2], path[4]]
+}
+
+test "no road out begins in a wing of the yard, and just noses through the gate" {
+  plan = parser.parse(
+    sleeper + """
+      fence north 0,26 0,70 120,70 120,25
+      fence south 0,26 0,-40 180,-40 180,10 120,10 120,13
+      fence lane 128,10 128,26 120,26
+      gate out at 120,19 heading west width 12
+      """
+  )
+  ground = Ground(plan.rigs[0], plan.obstacles.map(it => it.shape), 150)
+  var roads = Roads(ground, plan.gates, :outward, [plan.gates[0].opening()])
+  roads.grow(30_000)
+  expect roads.tree.nodes.all(node => node.gate_ahead is not none)
 }
