@@ -48,7 +48,7 @@
 - A margin is rounded up to a whole millimeter as it's read, so `margin 0.6096` is 0.61 everywhere.
 - A corner gets a smaller radius if the runs beside it are too short. One of 136° or more fails as doubling back, so a U-turn takes two corners.
 - On a straight leg of 20 m or more, with two waypoints that are each up to 5 cm off its line, a sleeper with a 53-foot trailer keeps within 30 cm of the ground that it sweeps on the exact line, in either gear.
-- A leg's end is straightened from its last waypoint that's 10 m or more from the end, or from its start if there's none, provided that no waypoint after that is over 15 cm off the line. Failing that, the same is tried with 1 m. So a last run of 10 m or more is driven as it's written. Waypoints that double back fail, however close they are.
+- A leg's end is straightened from its last waypoint that's 10 m or more from the end, or from its start if there's none, provided that no waypoint after that is over 15 cm off the line. Failing that, the same is tried with 1 m. So a last run of 10 m or more is driven as it's written. Waypoints that double back still fail, unless they're within 1 cm, which counts as one place.
 - A maneuver fails if the leading axle strays 3 m from its route, or the tractor rolls ten times a leg's length. A rig can't back at all if a hitch is exactly as far ahead of its axle as a later trailer's wheelbase, since no steering can then hold both.
 - No two slots or rows, no two gates, and no two rigs, may share a name. Slots may not overlap by 2 cm or more.
 - Numbers have ranges that keep the stepping accurate and finite. Coordinates and a yard's lengths go up to 10,000 m, and a vehicle's dimensions up to 50 m. Wheelbases, lengths, widths and corner radii are at least 0.5 m. A steering lock is from 1° to 80°, and a hitch limit from 1° to 120°.
