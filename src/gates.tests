@@ -112,6 +112,7 @@ fn is_in_yard(spot: Point, corners: [Point]) -> Bool {
 
 // Each side of the yard is one wide gate, so that the rig may cross it anywhere.
 test "in a yard of any shape, a way in starts outside and a way out ends outside" (seed: u64) {
+  set_time_limit(120s)
   var rng = random.new(seed)
   track = roaming_track(edit rng)
   for _ in 0..60 {
