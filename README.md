@@ -51,6 +51,8 @@ sleeper-53  trapped   1 of 14  A8
 sleeper-53  untried  13 of 14  A1 A2 A3 A4 A5 A6 A7 B1 B2 B3 B4 B5 B6
 ```
 
+A maneuver that passes lists each obstacle that came within 2 m of the margin. If none did, it reads `all over` the margin plus 2 m.
+
 A slot is `usable` if an entry passes, and then an exit passes from where the rig stopped, both with every other slot full. It's `trapped` if the rig gets in but not out, `unreachable` if every entry fails, and `untried` if it has no entry or `--slot` left it out. `--summary` prints only that last section.
 
 A full slot holds a dropped trailer, with no tractor out in the aisle. It's blocked only up to its lines.
@@ -114,7 +116,7 @@ The lines after the table can be pasted into the plan. There they pass for that 
 
 The search backs in from either side, drives forward into a slot where there's room, goes round the ends of rows, turns round in a dead end, and pulls up where one reverse won't do. An entry starts square to its gate or, where the street leaves no room for that, along the street from either side. No route changes gear more than six times. Each found route is driven and judged just as a drawn one is. If the rig gets in but no way out is found, the slot is `trapped`, and the table says `no exit found`. If no entry passes, it's `unreachable`, and the table says `no entry found`.
 
-The same plan always gives the same report, and `--rig` and `--slot` don't change a checked slot's verdict. On four cores, yards of 200 slots took from 2 to about 50 seconds for a rig.
+The same plan always gives the same report, and `--rig` and `--slot` don't change a checked slot's verdict or its found routes. On four cores, yards of 200 slots took from 2 to about 50 seconds for a rig.
 
 It has two limits:
 - **The search can miss a way that exists.** `unreachable` and `trapped` mean that it found none. That's likeliest where there's next to no room to spare, or where several trailers have to be backed.
