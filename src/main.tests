@@ -132,6 +132,13 @@ test "a plan that's wrong or missing is refused" with scenarios {
   })
 }
 
+test "a row whose slots overlap is refused" with scenarios {
+  input = sleeper + "row A count 2 step 3.5,0 at 0,0 heading south length 17 width 3.66\n"
+  with_tool(() => {
+    expect run_command("", input: input) == refusal(1, "line 4: slot A2 overlaps slot A1")
+  })
+}
+
 test "one rig and one slot can be checked alone, and the other slots stay full" with scenarios {
   input = yard
     + "rig van\ntractor wheelbase 3 width 2 front 1 rear 1 steering 40\n"
