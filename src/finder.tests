@@ -1,59 +1,44 @@
-import ./report
+import ./readouts { found_lines_in, report_on, rows_in }
 import ./samples { lane_yard, van }
 
 // Short lanes outside the gates keep the search small.
 const yard = van + lane_yard + "fence w 0,3 -7,3 -7,9 0,9\nfence e 40,3 49,3 49,9 40,9\n"
 
-fn report_on(text: Str, is_searched: Bool = true) -> Text {
-  var plan = parser.parse(text)
-  for _, edit slot in plan.slots { slot.is_searched = is_searched }
-  report.write(plan, 60).text()
-}
-
-// Returns slot A's rows of the table, with single spaces.
-fn rows_in(report: Str) -> List<Text> {
-  report.lines().filter(row => row.starts_with("A ")).map(row => row.words().list().join(" "))[1..]
-}
-
-fn maneuvers_in(report: Str) -> List<Text> {
-  rows_in(report).map(row => row.words().list()[1..3].join(" "))
-}
-
-fn lines_in(report: Str) -> Text {
-  starts = ["entry ", "exit ", "  forward ", "  reverse "]
-  report.lines().filter(line => starts.any(start => line.starts_with(start))).join("\n") + "\n"
+fn maneuvers_in(printed: Str) -> List<Text> {
+  rows_in(printed).filter(row => row.slot == "A").map(row => row.maneuver)
 }
 
 test "found routes are listed and drawn just as they are when their lines are pasted in" {
-  found = report_on(yard)
+  found = report_on(yard, 60, find: true)
   expect maneuvers_in(found) == ["entry found-van", "exit found-van"]
   expect found.ends_with("van  usable   1 of 1  A\n")
-  expect found.replace("\n{lines_in(found)}", "") == report_on(yard + lines_in(found), false)
+  lines = found_lines_in(found)
+  expect found.replace("\n{lines}", "") == report_on(yard + lines, 60)
 }
 
 test "a slot that its drawn routes make usable isn't searched for" {
-  drawn = yard + lines_in(report_on(yard)).replace("found-van", "mine")
-  expect report_on(drawn) == report_on(drawn, false)
+  drawn = yard + found_lines_in(report_on(yard, find: true)).replace("found-van", "mine")
+  expect report_on(drawn, 60, find: true) == report_on(drawn, 60)
 }
 
 test "found routes come after the drawn ones, which aren't tried with them" {
-  found = report_on(
-    yard + "entry mine for A from 9,6 heading east\nforward 30,6\nexit mine for A\nforward 0,0"
-  )
+  drawn = "entry mine for A from 9,6 heading east\nforward 30,6\nexit mine for A\nforward 0,0"
+  found = report_on(yard + drawn, find: true)
   expect maneuvers_in(found) == ["entry mine", "entry found-van", "exit found-van"]
   expect found.ends_with("van  usable   1 of 1  A\n")
 }
 
 test "a rig that gets in but not out is trapped" {
-  found = report_on(yard + "post p at 40,6 radius 1")
-  expect maneuvers_in(found) == ["entry found-van", "exit no"]
-  expect rows_in(found)[1] == "A exit no exit found"
+  found = report_on(yard + "post p at 40,6 radius 1", find: true)
+  expect maneuvers_in(found) == ["entry found-van", "exit"]
+  expect rows_in(found)[1].text() == "A exit no exit found"
   expect found.ends_with("van  trapped  1 of 1  A\n")
 }
 
 test "a slot with no way in is unreachable" {
-  found = report_on(yard + "post p at 0,6 radius 1")
-  expect rows_in(found) == ["A entry no entry found"] and lines_in(found) == "\n"
+  found = report_on(yard + "post p at 0,6 radius 1", find: true)
+  expect rows_in(found).map(row => row.text()) == ["A entry no entry found"]
+  expect found_lines_in(found) == ""
   expect found.ends_with("van  unreachable  1 of 1  A\n")
 }
 
@@ -74,13 +59,14 @@ test "a drawn entry gets a found exit, if no entry is found" {
       .replace("0,3 0,-9", "0,2 0,-9")
       .replace("east width 6", "east width 8")
     + skewed_entry
-  expect report_on(drawn, false).ends_with("van  trapped  1 of 1  A\n")
-  found = report_on(drawn)
-  expect maneuvers_in(found) == ["entry mine", "exit FAILED:", "entry mine", "exit found-van"]
-  expect report_on(drawn + lines_in(found), false).ends_with("van  usable   1 of 1  A\n")
+  expect report_on(drawn).ends_with("van  trapped  1 of 1  A\n")
+  found = report_on(drawn, find: true)
+  expect maneuvers_in(found) == ["entry mine", "exit", "entry mine", "exit found-van"]
+  expect rows_in(found)[1].has_failed()
+  expect report_on(drawn + found_lines_in(found)).ends_with("van  usable   1 of 1  A\n")
 
-  blocked = report_on(drawn + "post p at 40,6 radius 1")
-  expect rows_in(blocked)[2..] == ["A exit no exit found"]
+  blocked = report_on(drawn + "post p at 40,6 radius 1", find: true)
+  expect rows_in(blocked)[2..].map(row => row.text()) == ["A exit no exit found"]
   expect blocked.ends_with("van  trapped  1 of 1  A\n")
 }
 

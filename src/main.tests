@@ -1,5 +1,6 @@
 // These tests run the real main on a simulated machine.
 import server/scenarios { CommandResult, run_command, start_command }
+import ./readouts { failures_in, report_on, rows_in, summary_in }
 import ./samples { gated_yard, sleeper, van }
 
 // Three slots side by side, each entered straight back. A post blocks the way into A2, and another
@@ -88,11 +89,13 @@ test "every route and entry is listed, and every exit after an entry that passed
       forward @9,0
     """
   with_tool(() => {
-    rows = run_command("", input: input).stdout
-      .lines()
-      .filter(row => row.words().first() is some("-" | "A1"))
-    expect rows.filter_map(row => row.words().get(2)).join(" ")
-      == "east west back ahead near short far ahead near"
+    rows = rows_in(run_command("", input: input).stdout).filter(row => row.slot is "-" | "A1")
+    expect rows.map(row => row.maneuver) == [
+      "route east", "route west",
+      "entry back", "exit ahead", "exit near",
+      "entry short",
+      "entry far", "exit ahead", "exit near",
+    ]
   })
 }
 
@@ -184,8 +187,6 @@ const close_double = """
   """
 
 const u_turn = "route u-turn from 0,0 heading east\nforward radius 9 30,0 30,18 0,18\n"
-
-fn report_on(plan: Str) -> Text { report.write(parser.parse(plan), 30).text() }
 
 test "a double fails where its trailers meet, and its ground is drawn up to there" {
   printed = report_on(close_double + u_turn)
@@ -287,9 +288,7 @@ test "a gate's ends are posts, and it cuts no gap in a fence" {
 }
 
 test "with gates, a slot is usable only by a way in through one and a way out through one" {
-  printed = report_on(gated_yard)
-  failures = printed.lines().filter(row => row.contains("FAILED"))
-  expect failures.map(row => row.words().list().join(" ")) == [
+  expect failures_in(report_on(gated_yard)) == [
     "A2 exit to-aisle FAILED at 105.0,20.0: the rig doesn't leave by a gate",
     "A3 exit half-out FAILED at 128.0,20.0: the rig doesn't leave by a gate",
     "A4 exit wrong-way FAILED at 0.0,20.9: tractor is too close to gate west",
@@ -320,8 +319,7 @@ test "a gate only counts if the rig goes the whole way through it" {
     ("gate g at 9,9 heading east width 9\ngate h at 3,0 heading east width 9", "unreachable"),
     ("gate g at 9,9 heading east width 9\ngate h at 9,0 heading east width 9", "usable"),
   )
-  expect report_on(van + yard_by + gates).words().list().last_items(5)
-    == [verdict, "1", "of", "1", "A"]
+  expect summary_in(report_on(van + yard_by + gates)).last() == "van {verdict} 1 of 1 A"
 }
 
 test "--summary prints just the last section" with scenarios {
@@ -362,7 +360,7 @@ test "an exit has to end wholly outside the gate that it went out by" {
         reverse {end},0
       """
   )
-  expect printed.ends_with("  1 of 1  A\n") and printed.lines().last()?.words().get(1) == verdict
+  expect summary_in(printed).last() == "van {verdict} 1 of 1 A"
 }
 
 const gates_yard: [u8] = embed "../examples/gates.yard"
@@ -453,13 +451,6 @@ test "--brief makes no difference to --summary, and is in the help" with scenari
   })
 }
 
-// Returns the rows of the summary, without the rig's name and with single spaces.
-fn verdicts_on(plan: Str) -> List<Text> {
-  report.write(parser.parse(plan), 30).summary
-    .lines()[3..]
-    .map(row => row.words().list()[1..].join(" "))
-}
-
 test "close waypoints at a leg's end don't take a rig round a post, or into a fence" {
   plan = sleeper + """
     margin 0.15
@@ -475,7 +466,8 @@ test "close waypoints at a leg's end don't take a rig round a post, or into a fe
     exit trace for B
       forward 10,20.02 20,19.97 30,20.01 38,20 39.5,20.02 39.9,19.98 40,20.02
     """
-  expect verdicts_on(plan) == ["usable 1 of 2 B", "trapped 1 of 2 A"]
+  expect summary_in(report_on(plan))
+    == ["sleeper-53 usable 1 of 2 B", "sleeper-53 trapped 1 of 2 A"]
 }
 
 test "a waypoint that's 4 cm off center, just before park, doesn't cost a slot" {
@@ -487,7 +479,8 @@ test "a waypoint that's 4 cm off center, just before park, doesn't cost a slot" 
     exit out for A2
       forward @-15,-25.98
     """
-  expect verdicts_on(plan) == ["usable 1 of 3 A2", "untried 2 of 3 A1 A3"]
+  expect summary_in(report_on(plan))
+    == ["sleeper-53 usable 1 of 3 A2", "sleeper-53 untried 2 of 3 A1 A3"]
 }
 
 // The yard is L-shaped, and its southeast wing is behind the line of the main gate.
@@ -520,20 +513,23 @@ test "a rig that noses out of a gate, and starts or ends in the yard, hasn't use
       forward @25,0 90,19 170,19 170,-25
     """
   printed = report_on(plan)
-  failures = printed.lines().filter(row => row.contains("FAILED"))
-  expect failures.map(row => row.words().list().join(" ")) == [
+  expect failures_in(printed) == [
     "A2 exit wing FAILED at 160.0,-15.0: the rig doesn't leave by a gate",
     "A3 entry wing FAILED at 23.4,24.0: the rig doesn't come in by a gate",
     "A4 exit side FAILED at 170.0,-25.0: the rig doesn't leave by a gate",
   ]
 
-  expect verdicts_on(plan) == ["usable 1 of 4 A1", "trapped 2 of 4 A2 A4", "unreachable 1 of 4 A3"]
+  expect summary_in(printed) == [
+    "sleeper-53 usable 1 of 4 A1",
+    "sleeper-53 trapped 2 of 4 A2 A4",
+    "sleeper-53 unreachable 1 of 4 A3",
+  ]
 }
 
 test "an exit hasn't left if it ends with its nose back in by another gate" {
   (y, usable) = each(("17.5", "usable 1 of 4 A1"), ("13", "usable 0 of 4"))
   plan = "{wing_yard}exit side for A1\nforward @25,0 90,19 135,19 135,50 165,50 165,{y}"
-  expect verdicts_on(plan)[0] == usable
+  expect summary_in(report_on(plan))[0] == "sleeper-53 {usable}"
 }
 
 test "in a 200 m yard, a trapped slot isn't drawn as usable, nor a usable one as not" {
@@ -547,7 +543,7 @@ test "in a 200 m yard, a trapped slot isn't drawn as usable, nor a usable one as
     exit out for {others}
       forward @-30,0
     """
-  rows = report.write(parser.parse(plan), 100).text().lines()[10..15]
+  rows = report_on(plan, 100).lines()[10..15]
   expect rows.map(row => row[58..68])
     == ["+++A6+++++", "+++A5+++++", "+++A4+++++", "+++A3+++++", "---{trapped}-----"]
 }
@@ -557,7 +553,6 @@ test "a fence doesn't cut A21 down to A2" {
     fence yard 0,40 0,-18 105.03,-18 105.03,40
     row A count 21 step 3.66,0 at 30,0 heading south length 17 width 3.66
     """
-  expect report.write(parser.parse(plan), 100)
-    .text()
+  expect report_on(plan, 100)
     .contains(" A1--A2-A3-A4--A5-A6-A7--A8-A9-A10-A11A12A13-A14A15A16-A17A18A19A20---#\n")
 }

@@ -3,6 +3,7 @@ import ./driver
 import ./geometry { Point, point }
 import ./model { Polygon, Thing, bodies, distance, is_inside, offset, rectangle }
 import ./parser
+import ./readouts { rows_in, verdicts_in }
 import ./rigs { Axle, Body, Pose }
 import ./samples { between, double, semi, truck }
 import ./tracks { Gear, Track }
@@ -171,16 +172,11 @@ fn Yard.judge(self, bay: Bay) -> (Str, Room?, Room?) {
 }
 
 // Returns the clearances on a maneuver's line of the report, or none if it has none.
-fn printed_room(report: Str, slot: Str, kind: Str) -> List<Text>? {
-  line = try report.lines().first_where(row => row.words().list().first_items(2) == [slot, kind])
-  if line.contains("FAILED") { return none }
-  listed = line.split_text("°").last() else panic("a line has an end")
-  listed.trim().split_text(", ").map(item => copy item).sorted()
-}
-
-fn printed_verdicts(report: Str, slot: Str) -> List<Str> {
-  summary = report.cut_text("== Slots ==").1 else panic("a report ends with its summary")
-  summary.lines().filter(row => row.words().has(slot)).filter_map(row => row.words().get(1))
+fn printed_room(report: Str, slot: Str, maneuver: Str) -> List<Text>? {
+  rows = rows_in(report)
+  row = try rows.first_where(it => it.slot == slot and it.maneuver == maneuver)
+  if row.has_failed() { return none }
+  row.outcome.split_text(", ").map(item => copy item).sorted()
 }
 
 fn without_clearances(report: Str) -> List<Text> {
@@ -198,11 +194,11 @@ test "a report's verdicts and clearances are those of a plain model" (seed: u64)
   brief = write(parser.parse(yard.text), 20, :brief).text()
   for bay in yard.bays {
     (verdict, room_in, room_out) = yard.judge(bay)
-    expect printed_verdicts(report, bay.name) == [verdict]
-    for (kind, room) in [("entry", room_in), ("exit", room_out)] {
-      expect printed_room(report, bay.name, kind) == room?.listed
+    expect verdicts_in(report, bay.name) == [verdict]
+    for (maneuver, room) in [("entry in", room_in), ("exit out", room_out)] {
+      expect printed_room(report, bay.name, maneuver) == room?.listed
       if room is some(passed) {
-        expect printed_room(brief, bay.name, kind) is some([only]) and passed.tightest.has(only)
+        expect printed_room(brief, bay.name, maneuver) is some([only]) and passed.tightest.has(only)
       }
     }
   }
