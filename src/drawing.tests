@@ -2,8 +2,11 @@ import random
 import ./gates { Gate }
 import ./model
 import ./plans { Obstacle, Slot, Trip }
+import ./readouts { report_on }
 import ./rigs { Axle }
-import ./samples { at_origin, between, driven_track, leg, post, random_obstacle, semi }
+import ./samples {
+  at_origin, between, driven_track, leg, post, random_obstacle, semi, sleeper, van,
+}
 
 fn slot_at(x: F64) -> Slot {
   Slot { shape: Shape.rectangle(point(x, -3.0), point(0.0, -1.0), 6.0, 4.0) }
@@ -216,4 +219,35 @@ test "the rows line up with the axis, wherever the yard is" (seed: u64) {
   [ticks, numbers, _] = lines.last_items(3) else panic("a picture ends with its axis and scale")
   expect numbers.find('0') == ticks.find('|')
   for row in lines[..lines.size - 3] { expect row.find('#') == ticks.find('|') }
+}
+
+test "a gate is drawn, and is in the legend" {
+  printed = report_on("{van}fence f 0,0 10,0\ngate g at 20,0 heading north width 20")
+  expect printed.contains("0 |##########=====================\n")
+  expect printed.contains("\n# fence    = gate    O post    % parked trailer    + usable slot")
+}
+
+test "in a 200 m yard, a trapped slot isn't drawn as usable, nor a usable one as not" {
+  trapped = each("A1", "A2")
+  others = ["A1", "A2", "A3", "A4", "A5", "A6"].filter(name => name != trapped).join(",")
+  plan = sleeper + """
+    fence yard 0,0 0,60 200,60 200,0
+    row A count 6 step 0,3.66 at 100,10 heading east length 17 width 3.66
+    entry in for A from @-25,0 heading west
+      reverse park
+    exit out for {others}
+      forward @-30,0
+    """
+  rows = report_on(plan, 100).lines()[10..15]
+  expect rows.map(row => row[58..68])
+    == ["+++A6+++++", "+++A5+++++", "+++A4+++++", "+++A3+++++", "---{trapped}-----"]
+}
+
+test "a fence doesn't cut A21 down to A2" {
+  plan = sleeper + """
+    fence yard 0,40 0,-18 105.03,-18 105.03,40
+    row A count 21 step 3.66,0 at 30,0 heading south length 17 width 3.66
+    """
+  expect report_on(plan, 100)
+    .contains(" A1--A2-A3-A4--A5-A6-A7--A8-A9-A10-A11A12A13-A14A15A16-A17A18A19A20---#\n")
 }

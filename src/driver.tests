@@ -1,6 +1,7 @@
 import random
 import ./geometry { Shape, point, toward }
 import ./parser
+import ./readouts { report_on, summary_in }
 import ./rigs { Axle }
 import ./samples { at_origin, between, double, extreme, random_rig, semi, sleeper, trailer, truck }
 import ./tracks { Overrun }
@@ -202,4 +203,36 @@ test "a rig whose hitches can't be steered apart can only go forward" {
   rig = Rig { ..truck(), trailers: [trailer(9.0, 2.0), trailer(2.0, -1.0)] }
   expect driven(rig, :forward, 12.0, [(40.0, 0.0)]) succeeds
   expect driven(rig, :reverse, 12.0, [(-40.0, 0.0)]) fails Lost.strays
+}
+
+test "close waypoints at a leg's end don't take a rig round a post, or into a fence" {
+  plan = sleeper + """
+    margin 0.15
+    slot A at 0,0 heading west length 17 width 4
+    slot B at 0,20 heading west length 17 width 4
+    post lamp at 46,-0.8 radius 0.1
+    fence left 5,22 60,22
+    fence right 5,18 60,18
+    entry in for A,B from @25,0 heading east
+      reverse park
+    exit out for A
+      forward 40,0 40.02,0.01
+    exit trace for B
+      forward 10,20.02 20,19.97 30,20.01 38,20 39.5,20.02 39.9,19.98 40,20.02
+    """
+  expect summary_in(report_on(plan))
+    == ["sleeper-53 usable 1 of 2 B", "sleeper-53 trapped 1 of 2 A"]
+}
+
+test "a waypoint that's 4 cm off center, just before park, doesn't cost a slot" {
+  plan = sleeper + """
+    margin 0.15
+    row A count 3 step 4.62,0 at 0,0 heading 60 length 17 width 4
+    entry in for A2 from @-15,-25.98 heading 240
+      reverse @6.8,11.7 park
+    exit out for A2
+      forward @-15,-25.98
+    """
+  expect summary_in(report_on(plan))
+    == ["sleeper-53 usable 1 of 3 A2", "sleeper-53 untried 2 of 3 A1 A3"]
 }

@@ -2,8 +2,11 @@ import math { tau }
 import random
 import ./geometry { point, toward }
 import ./model
+import ./readouts { failures_in, report_on, summary_in }
 import ./tracks { Gear }
-import ./samples { at_origin, between, double, driven_track, extreme, semi, truck }
+import ./samples {
+  at_origin, between, double, driven_track, extreme, gated_yard, semi, sleeper, truck, van,
+}
 
 // This shares no geometry with the program. It follows an exit backward, so that either way the
 // first gate that's passed has to be passed inward.
@@ -139,4 +142,113 @@ fn hits_a_post(track: Track, posts: [Point]) -> Bool {
   }
 
   false
+}
+
+test "a gate's ends are posts, and it cuts no gap in a fence" {
+  (lines, row) = each(
+    ("gate g at 10,0 heading east width 3.001", "0.48 gate g"),
+    ("gate g at 10,0 heading west width 3.001 only in", "0.48 gate g"),
+    ("gate g at 10,2 heading east width 3", "FAILED at 10.0,0.5: tractor hits gate g"),
+    ("gate g at 10,0 heading east width 9\nfence f 10,-9 10,9", "tractor hits fence f"),
+  )
+  expect report_on("{van}route r from 0,0 heading east\nforward 20,0\n{lines}").contains("{row}\n")
+}
+
+test "with gates, a slot is usable only by a way in through one and a way out through one" {
+  expect failures_in(report_on(gated_yard)) == [
+    "A2 exit to-aisle FAILED at 105.0,20.0: the rig doesn't leave by a gate",
+    "A3 exit half-out FAILED at 128.0,20.0: the rig doesn't leave by a gate",
+    "A4 exit wrong-way FAILED at 0.0,20.9: tractor is too close to gate west",
+    "A5 entry from-aisle FAILED at 51.8,-1.6: the rig doesn't come in by a gate",
+    "A6 entry nose-over FAILED at 55.8,-1.6: the rig doesn't come in by a gate",
+    "A7 entry wrong-way FAILED at 120.0,21.3: tractor is too close to gate east",
+  ]
+}
+
+test "a gate only counts if the rig goes the whole way through it" {
+  yard_by = """
+    slot A at 30,0 heading east length 8 width 4
+    entry e for A from 0,0 heading east
+      forward park
+    exit x for A
+      reverse 0,0
+
+    """
+  (gates, verdict) = each(
+    ("gate g at 5,0 heading east width 9", "usable"),  // The bumper is just on the line.
+    ("gate g at 4.99,0 heading east width 9", "unreachable"),
+    ("gate g at 9,0 heading west width 9", "unreachable"),
+    ("gate g at 9,9 heading east width 9", "unreachable"),
+    ("gate g at 9,-9 heading east width 9", "unreachable"),
+    ("gate g at 50,0 heading east width 9", "unreachable"),
+    ("gate g at 9,0 heading east width 9 only in", "trapped"),
+    ("gate g at 9,0 heading east width 9 only out", "unreachable"),
+    ("gate g at 9,9 heading east width 9\ngate h at 3,0 heading east width 9", "unreachable"),
+    ("gate g at 9,9 heading east width 9\ngate h at 9,0 heading east width 9", "usable"),
+  )
+  expect summary_in(report_on(van + yard_by + gates)).last() == "van {verdict} 1 of 1 A"
+}
+
+test "an exit has to end wholly outside the gate that it went out by" {
+  (end, verdict) = each(("-6.02", "usable"), ("-5.98", "trapped"))
+  printed = report_on(
+    van + """
+      gate g at -1,0 heading east width 9
+      slot A at 30,0 heading east length 8 width 4
+      entry e for A from -9,0 heading east
+        forward park
+      exit x for A
+        reverse {end},0
+      """
+  )
+  expect summary_in(printed).last() == "van {verdict} 1 of 1 A"
+}
+
+// The yard is L-shaped, and its southeast wing is behind the line of the main gate.
+const wing_yard = sleeper + """
+  margin 0.15
+  fence north 120,25 120,70 0,70 0,-40 200,-40 200,10 177,10
+  fence south 153,10 120,10 120,13
+  gate main at 120,19 heading west width 12
+  gate side at 165,10 heading south width 24
+  row A count 4 step 0,5 at 25,14 heading west length 17 width 4
+  entry street for A1,A2,A4 from 150,19 heading east
+    reverse 90,19 @25,0 park
+
+  """
+
+test "a rig that noses out of a gate, and starts or ends in the yard, hasn't used it" {
+  plan = wing_yard + """
+    entry wing for A3 from 160,-15 heading west
+      forward 60,-15 60,19 122,19
+      reverse 90,19 @25,0 park
+    exit shuffle for A1,A3
+      forward @25,0 90,19 125,19
+      reverse 80,19
+      forward 150,19
+    exit wing for A2
+      forward @25,0 90,19 122,19
+      reverse 50,19
+      forward 85,19 100,-15 160,-15
+    exit side for A4
+      forward @25,0 90,19 170,19 170,-25
+    """
+  printed = report_on(plan)
+  expect failures_in(printed) == [
+    "A2 exit wing FAILED at 160.0,-15.0: the rig doesn't leave by a gate",
+    "A3 entry wing FAILED at 23.4,24.0: the rig doesn't come in by a gate",
+    "A4 exit side FAILED at 170.0,-25.0: the rig doesn't leave by a gate",
+  ]
+
+  expect summary_in(printed) == [
+    "sleeper-53 usable 1 of 4 A1",
+    "sleeper-53 trapped 2 of 4 A2 A4",
+    "sleeper-53 unreachable 1 of 4 A3",
+  ]
+}
+
+test "an exit hasn't left if it ends with its nose back in by another gate" {
+  (y, usable) = each(("17.5", "usable 1 of 4 A1"), ("13", "usable 0 of 4"))
+  plan = "{wing_yard}exit side for A1\nforward @25,0 90,19 135,19 135,50 165,50 165,{y}"
+  expect summary_in(report_on(plan))[0] == "sleeper-53 {usable}"
 }

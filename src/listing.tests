@@ -1,5 +1,6 @@
 import random
-import ./samples { between, semi }
+import ./readouts { report_on }
+import ./samples { between, close_double, semi }
 
 test "a rig that's short of steering isn't said to have what it needs" {
   rig = Rig { ..semi(), steering_limit: 35.61.to_radians() }
@@ -31,4 +32,24 @@ test "a brief clearance has one decimal, never reads high, and is less than a te
       and "{whole}{decimal}00".to_int() is some(shown)
       and shown <= millimeters < shown + 100
   }
+}
+
+test "with nothing near, the room is the margin plus 2 m, though a rig's own bodies are closer" {
+  route = "route u-turn from 0,0 heading east\nforward radius 30 40,0 40,60 0,60"
+  expect report_on("margin 1\n{close_double}{route}")
+    .contains("route u-turn      8.0°  16.9° 6.4° 18.4°  all over 3.00\n")
+}
+
+test "the room with nothing near is rounded down, and anything closer is listed" {
+  (y, room) =
+    each(("3.6", "all over 2.15"), ("3.4265", "all over 2.15"), ("3.4255", "2.15 post lamp"))
+  printed = report_on("""
+    margin 0.155
+    post lamp at 10,{y} radius 0
+    rig truck
+      tractor wheelbase 6 width 2.5 front 1.2 rear 0.9 steering 42
+    route by from 0,0 heading east
+      forward 20,0
+    """)
+  expect printed.contains("route by      0.0°         {room}\n")
 }

@@ -1,6 +1,7 @@
-// These tests run the real main on a simulated machine.
+// These tests run the real main on a simulated machine. A test that only needs a report belongs
+// with the module whose rule it checks.
 import server/scenarios { CommandResult, run_command, start_command }
-import ./readouts { failures_in, report_on, rows_in, summary_in }
+import ./readouts { rows_in, verdicts_in }
 import ./samples { gated_yard, sleeper, van }
 
 // Three slots side by side, each entered straight back. A post blocks the way into A2, and another
@@ -142,6 +143,14 @@ test "a row whose slots overlap is refused" with scenarios {
   })
 }
 
+test "a reader that goes away ends the tool with 141" with scenarios {
+  with_tool(() => {
+    process = start_command("yard")
+    process.close_output()
+    expect process.wait_for_exit(1m) == 141
+  })
+}
+
 test "one rig and one slot can be checked alone, and the other slots stay full" with scenarios {
   input = yard
     + "rig van\ntractor wheelbase 3 width 2 front 1 rear 1 steering 40\n"
@@ -155,171 +164,6 @@ test "one rig and one slot can be checked alone, and the other slots stay full" 
     expect run_command("yard --rig pu") == refusal(2, "there's no rig `pu`")
     expect run_command("yard --slot A9") == refusal(2, "there's no slot `A9`")
   })
-}
-
-test "a reader that goes away ends the tool with 141" with scenarios {
-  with_tool(() => {
-    process = start_command("yard")
-    process.close_output()
-    expect process.wait_for_exit(1m) == 141
-  })
-}
-
-const border_yard: [u8] = embed "../examples/border.yard"
-
-test "in the example, the lamp traps the long rig but not the short one" {
-  var plan = parser.parse(border_yard)
-  plan.keep_routes_for("A8")
-  printed = report.write(plan, 100).text()
-  expect printed.contains("FAILED at 60.9,26.0: trailer is too close to post lamp\n")
-  expect printed.contains("sleeper-53  trapped   1 of 14  A8\n")
-  expect printed.contains("daycab-40   usable    1 of 14  A8\n")
-}
-
-// It has 0.75 m between its trailers.
-const close_double = """
-  rig double
-    tractor wheelbase 4 width 2.5 front 1.2 rear 0.9 steering 45
-    trailer wheelbase 9 width 2.6 front 0.9 rear 1.5 hitch 0.3 fold 75
-    trailer wheelbase 1.65 width 2.4 front 0 rear 0.5 hitch -1.5 fold 75
-    trailer wheelbase 9 width 2.6 front 0.9 rear 1.5 hitch 0 fold 75
-
-  """
-
-const u_turn = "route u-turn from 0,0 heading east\nforward radius 9 30,0 30,18 0,18\n"
-
-test "a double fails where its trailers meet, and its ground is drawn up to there" {
-  printed = report_on(close_double + u_turn)
-  expect printed.contains("FAILED at 30.0,9.5: trailer 1 hits trailer 3\n")
-  expect printed.starts_with("""
-    == Rig double ==
-
-           |                              ::
-           |                              X:
-           |                            ..::
-           |                         ...::::
-         0 |............::::::::::::::::::
-           +---|---------|---------|--------
-
-    """)
-}
-
-test "a rig is trapped if its only exit brings its trailers 1 cm apart" {
-  printed = report_on(
-    close_double + """
-      slot S at 0,0 heading south length 28 width 4
-      entry back for S from 0,30 heading north
-        reverse park
-      exit right for S
-        forward radius 7 0,36 40,36
-      """
-  )
-  expect printed.contains("FAILED at 8.4,36.2: trailer 1 hits trailer 3\n")
-  expect printed.ends_with("double  usable   0 of 1\ndouble  trapped  1 of 1  S\n")
-}
-
-test "a truck can back into the trailer behind its dolly" {
-  printed = report_on("""
-    rig full
-      tractor wheelbase 5 width 2.5 front 1.3 rear 2.2 steering 45
-      trailer wheelbase 2.4 width 2.4 front 0 rear 0.5 hitch -1.6 fold 80
-      trailer wheelbase 5 width 2.5 front 1.2 rear 1.2 hitch 0 fold 80
-    route back from 0,0 heading east
-      reverse radius 7 -30,0 -30,-25
-    """)
-  expect printed.contains("FAILED at -17.7,0.5: tractor hits trailer 2\n")
-}
-
-test "a lowboy's neck passes over its tractor" {
-  printed = report_on("""
-    rig lowboy
-      tractor wheelbase 5 width 2.5 front 1.2 rear 1.5 steering 45
-      trailer wheelbase 4 width 2.5 front 0.3 rear 0.8 hitch 0.2 fold 75
-      trailer wheelbase 12 width 2.6 front 1 rear 1.5 hitch 1.6 fold 75
-    route turn from 0,0 heading east
-      forward 30,0 30,30
-    """)
-  expect printed.contains("route turn     23.7°  18.4° 36.3°  all over 2.00\n")
-}
-
-test "a rig hits a post or itself, whichever comes first" {
-  (at, failure) = each(
-    ("12,0", "11.9,0.0: tractor hits post lamp"),
-    ("12,18", "30.0,9.5: trailer 1 hits trailer 3"),
-  )
-  printed = report_on("{close_double}{u_turn}post lamp at {at} radius 0.1")
-  expect printed.contains("FAILED at {failure}\n")
-}
-
-test "with nothing near, the room is the margin plus 2 m, though a rig's own bodies are closer" {
-  route = "route u-turn from 0,0 heading east\nforward radius 30 40,0 40,60 0,60"
-  expect report_on("margin 1\n{close_double}{route}")
-    .contains("route u-turn      8.0°  16.9° 6.4° 18.4°  all over 3.00\n")
-}
-
-test "the room with nothing near is rounded down, and anything closer is listed" {
-  (y, room) =
-    each(("3.6", "all over 2.15"), ("3.4265", "all over 2.15"), ("3.4255", "2.15 post lamp"))
-  printed = report_on("""
-    margin 0.155
-    post lamp at 10,{y} radius 0
-    rig truck
-      tractor wheelbase 6 width 2.5 front 1.2 rear 0.9 steering 42
-    route by from 0,0 heading east
-      forward 20,0
-    """)
-  expect printed.contains("route by      0.0°         {room}\n")
-}
-
-test "a gate is drawn, and is in the legend" {
-  printed = report_on("{van}fence f 0,0 10,0\ngate g at 20,0 heading north width 20")
-  expect printed.contains("0 |##########=====================\n")
-  expect printed.contains("\n# fence    = gate    O post    % parked trailer    + usable slot")
-}
-
-test "a gate's ends are posts, and it cuts no gap in a fence" {
-  (lines, row) = each(
-    ("gate g at 10,0 heading east width 3.001", "0.48 gate g"),
-    ("gate g at 10,0 heading west width 3.001 only in", "0.48 gate g"),
-    ("gate g at 10,2 heading east width 3", "FAILED at 10.0,0.5: tractor hits gate g"),
-    ("gate g at 10,0 heading east width 9\nfence f 10,-9 10,9", "tractor hits fence f"),
-  )
-  expect report_on("{van}route r from 0,0 heading east\nforward 20,0\n{lines}").contains("{row}\n")
-}
-
-test "with gates, a slot is usable only by a way in through one and a way out through one" {
-  expect failures_in(report_on(gated_yard)) == [
-    "A2 exit to-aisle FAILED at 105.0,20.0: the rig doesn't leave by a gate",
-    "A3 exit half-out FAILED at 128.0,20.0: the rig doesn't leave by a gate",
-    "A4 exit wrong-way FAILED at 0.0,20.9: tractor is too close to gate west",
-    "A5 entry from-aisle FAILED at 51.8,-1.6: the rig doesn't come in by a gate",
-    "A6 entry nose-over FAILED at 55.8,-1.6: the rig doesn't come in by a gate",
-    "A7 entry wrong-way FAILED at 120.0,21.3: tractor is too close to gate east",
-  ]
-}
-
-test "a gate only counts if the rig goes the whole way through it" {
-  yard_by = """
-    slot A at 30,0 heading east length 8 width 4
-    entry e for A from 0,0 heading east
-      forward park
-    exit x for A
-      reverse 0,0
-
-    """
-  (gates, verdict) = each(
-    ("gate g at 5,0 heading east width 9", "usable"),  // The bumper is just on the line.
-    ("gate g at 4.99,0 heading east width 9", "unreachable"),
-    ("gate g at 9,0 heading west width 9", "unreachable"),
-    ("gate g at 9,9 heading east width 9", "unreachable"),
-    ("gate g at 9,-9 heading east width 9", "unreachable"),
-    ("gate g at 50,0 heading east width 9", "unreachable"),
-    ("gate g at 9,0 heading east width 9 only in", "trapped"),
-    ("gate g at 9,0 heading east width 9 only out", "unreachable"),
-    ("gate g at 9,9 heading east width 9\ngate h at 3,0 heading east width 9", "unreachable"),
-    ("gate g at 9,9 heading east width 9\ngate h at 9,0 heading east width 9", "usable"),
-  )
-  expect summary_in(report_on(van + yard_by + gates)).last() == "van {verdict} 1 of 1 A"
 }
 
 test "--summary prints just the last section" with scenarios {
@@ -346,28 +190,6 @@ test "--find needs a gate in and a gate out" with scenarios {
     expect run_command("--find", input: input)
       == refusal(2, "--find needs a plan with a gate in and a gate out")
   })
-}
-
-test "an exit has to end wholly outside the gate that it went out by" {
-  (end, verdict) = each(("-6.02", "usable"), ("-5.98", "trapped"))
-  printed = report_on(
-    van + """
-      gate g at -1,0 heading east width 9
-      slot A at 30,0 heading east length 8 width 4
-      entry e for A from -9,0 heading east
-        forward park
-      exit x for A
-        reverse {end},0
-      """
-  )
-  expect summary_in(printed).last() == "van {verdict} 1 of 1 A"
-}
-
-const gates_yard: [u8] = embed "../examples/gates.yard"
-
-test "the example for --find has a gate each way" {
-  var plan = parser.parse(gates_yard)
-  expect ask_for_search(edit plan) succeeds
 }
 
 const lane = "route lane from 0,0 heading east\nforward 40,0\n"
@@ -451,108 +273,22 @@ test "--brief makes no difference to --summary, and is in the help" with scenari
   })
 }
 
-test "close waypoints at a leg's end don't take a rig round a post, or into a fence" {
-  plan = sleeper + """
-    margin 0.15
-    slot A at 0,0 heading west length 17 width 4
-    slot B at 0,20 heading west length 17 width 4
-    post lamp at 46,-0.8 radius 0.1
-    fence left 5,22 60,22
-    fence right 5,18 60,18
-    entry in for A,B from @25,0 heading east
-      reverse park
-    exit out for A
-      forward 40,0 40.02,0.01
-    exit trace for B
-      forward 10,20.02 20,19.97 30,20.01 38,20 39.5,20.02 39.9,19.98 40,20.02
-    """
-  expect summary_in(report_on(plan))
-    == ["sleeper-53 usable 1 of 2 B", "sleeper-53 trapped 1 of 2 A"]
+const border_yard: [u8] = embed "../examples/border.yard"
+
+test "in the example, the lamp traps the long rig but not the short one" with scenarios {
+  with_tool(() => {
+    printed = run_command("--slot A8", input: border_yard).stdout
+    expect printed.contains("FAILED at 60.9,26.0: trailer is too close to post lamp\n")
+    expect printed.contains("sleeper-53  trapped   1 of 14  A8\n")
+    expect printed.contains("daycab-40   usable    1 of 14  A8\n")
+  })
 }
 
-test "a waypoint that's 4 cm off center, just before park, doesn't cost a slot" {
-  plan = sleeper + """
-    margin 0.15
-    row A count 3 step 4.62,0 at 0,0 heading 60 length 17 width 4
-    entry in for A2 from @-15,-25.98 heading 240
-      reverse @6.8,11.7 park
-    exit out for A2
-      forward @-15,-25.98
-    """
-  expect summary_in(report_on(plan))
-    == ["sleeper-53 usable 1 of 3 A2", "sleeper-53 untried 2 of 3 A1 A3"]
-}
+const gates_yard: [u8] = embed "../examples/gates.yard"
 
-// The yard is L-shaped, and its southeast wing is behind the line of the main gate.
-const wing_yard = sleeper + """
-  margin 0.15
-  fence north 120,25 120,70 0,70 0,-40 200,-40 200,10 177,10
-  fence south 153,10 120,10 120,13
-  gate main at 120,19 heading west width 12
-  gate side at 165,10 heading south width 24
-  row A count 4 step 0,5 at 25,14 heading west length 17 width 4
-  entry street for A1,A2,A4 from 150,19 heading east
-    reverse 90,19 @25,0 park
-
-  """
-
-test "a rig that noses out of a gate, and starts or ends in the yard, hasn't used it" {
-  plan = wing_yard + """
-    entry wing for A3 from 160,-15 heading west
-      forward 60,-15 60,19 122,19
-      reverse 90,19 @25,0 park
-    exit shuffle for A1,A3
-      forward @25,0 90,19 125,19
-      reverse 80,19
-      forward 150,19
-    exit wing for A2
-      forward @25,0 90,19 122,19
-      reverse 50,19
-      forward 85,19 100,-15 160,-15
-    exit side for A4
-      forward @25,0 90,19 170,19 170,-25
-    """
-  printed = report_on(plan)
-  expect failures_in(printed) == [
-    "A2 exit wing FAILED at 160.0,-15.0: the rig doesn't leave by a gate",
-    "A3 entry wing FAILED at 23.4,24.0: the rig doesn't come in by a gate",
-    "A4 exit side FAILED at 170.0,-25.0: the rig doesn't leave by a gate",
-  ]
-
-  expect summary_in(printed) == [
-    "sleeper-53 usable 1 of 4 A1",
-    "sleeper-53 trapped 2 of 4 A2 A4",
-    "sleeper-53 unreachable 1 of 4 A3",
-  ]
-}
-
-test "an exit hasn't left if it ends with its nose back in by another gate" {
-  (y, usable) = each(("17.5", "usable 1 of 4 A1"), ("13", "usable 0 of 4"))
-  plan = "{wing_yard}exit side for A1\nforward @25,0 90,19 135,19 135,50 165,50 165,{y}"
-  expect summary_in(report_on(plan))[0] == "sleeper-53 {usable}"
-}
-
-test "in a 200 m yard, a trapped slot isn't drawn as usable, nor a usable one as not" {
-  trapped = each("A1", "A2")
-  others = ["A1", "A2", "A3", "A4", "A5", "A6"].filter(name => name != trapped).join(",")
-  plan = sleeper + """
-    fence yard 0,0 0,60 200,60 200,0
-    row A count 6 step 0,3.66 at 100,10 heading east length 17 width 3.66
-    entry in for A from @-25,0 heading west
-      reverse park
-    exit out for {others}
-      forward @-30,0
-    """
-  rows = report_on(plan, 100).lines()[10..15]
-  expect rows.map(row => row[58..68])
-    == ["+++A6+++++", "+++A5+++++", "+++A4+++++", "+++A3+++++", "---{trapped}-----"]
-}
-
-test "a fence doesn't cut A21 down to A2" {
-  plan = sleeper + """
-    fence yard 0,40 0,-18 105.03,-18 105.03,40
-    row A count 21 step 3.66,0 at 30,0 heading south length 17 width 3.66
-    """
-  expect report_on(plan, 100)
-    .contains(" A1--A2-A3-A4--A5-A6-A7--A8-A9-A10-A11A12A13-A14A15A16-A17A18A19A20---#\n")
+test "in the example for --find, a slot with no routes becomes usable" with scenarios {
+  with_tool(() => {
+    printed = run_command("--find --slot A3", input: gates_yard).stdout
+    expect verdicts_in(printed, "A3") == ["usable"]
+  })
 }

@@ -1,5 +1,6 @@
 import random
-import ./samples { at_origin, between, double, driven_track, trailer, truck }
+import ./readouts { report_on }
+import ./samples { at_origin, between, close_double, double, driven_track, trailer, truck }
 
 // Returns a truck with a dolly and a trailer, which is this far behind the truck.
 fn drawbar_rig(room: F64) -> Rig {
@@ -56,4 +57,69 @@ test "between steps, two bodies are less than 4 cm closer than at the nearer ste
       }
     }
   }
+}
+
+const u_turn = "route u-turn from 0,0 heading east\nforward radius 9 30,0 30,18 0,18\n"
+
+test "a double fails where its trailers meet, and its ground is drawn up to there" {
+  printed = report_on(close_double + u_turn)
+  expect printed.contains("FAILED at 30.0,9.5: trailer 1 hits trailer 3\n")
+  expect printed.starts_with("""
+    == Rig double ==
+
+           |                              ::
+           |                              X:
+           |                            ..::
+           |                         ...::::
+         0 |............::::::::::::::::::
+           +---|---------|---------|--------
+
+    """)
+}
+
+test "a rig is trapped if its only exit brings its trailers 1 cm apart" {
+  printed = report_on(
+    close_double + """
+      slot S at 0,0 heading south length 28 width 4
+      entry back for S from 0,30 heading north
+        reverse park
+      exit right for S
+        forward radius 7 0,36 40,36
+      """
+  )
+  expect printed.contains("FAILED at 8.4,36.2: trailer 1 hits trailer 3\n")
+  expect printed.ends_with("double  usable   0 of 1\ndouble  trapped  1 of 1  S\n")
+}
+
+test "a truck can back into the trailer behind its dolly" {
+  printed = report_on("""
+    rig full
+      tractor wheelbase 5 width 2.5 front 1.3 rear 2.2 steering 45
+      trailer wheelbase 2.4 width 2.4 front 0 rear 0.5 hitch -1.6 fold 80
+      trailer wheelbase 5 width 2.5 front 1.2 rear 1.2 hitch 0 fold 80
+    route back from 0,0 heading east
+      reverse radius 7 -30,0 -30,-25
+    """)
+  expect printed.contains("FAILED at -17.7,0.5: tractor hits trailer 2\n")
+}
+
+test "a lowboy's neck passes over its tractor" {
+  printed = report_on("""
+    rig lowboy
+      tractor wheelbase 5 width 2.5 front 1.2 rear 1.5 steering 45
+      trailer wheelbase 4 width 2.5 front 0.3 rear 0.8 hitch 0.2 fold 75
+      trailer wheelbase 12 width 2.6 front 1 rear 1.5 hitch 1.6 fold 75
+    route turn from 0,0 heading east
+      forward 30,0 30,30
+    """)
+  expect printed.contains("route turn     23.7°  18.4° 36.3°  all over 2.00\n")
+}
+
+test "a rig hits a post or itself, whichever comes first" {
+  (at, failure) = each(
+    ("12,0", "11.9,0.0: tractor hits post lamp"),
+    ("12,18", "30.0,9.5: trailer 1 hits trailer 3"),
+  )
+  printed = report_on("{close_double}{u_turn}post lamp at {at} radius 0.1")
+  expect printed.contains("FAILED at {failure}\n")
 }

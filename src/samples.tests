@@ -118,6 +118,16 @@ pub const sleeper = """
 
   """
 
+// It has 0.75 m between its trailers.
+pub const close_double = """
+  rig double
+    tractor wheelbase 4 width 2.5 front 1.2 rear 0.9 steering 45
+    trailer wheelbase 9 width 2.6 front 0.9 rear 1.5 hitch 0.3 fold 75
+    trailer wheelbase 1.65 width 2.4 front 0 rear 0.5 hitch -1.5 fold 75
+    trailer wheelbase 9 width 2.6 front 0.9 rear 1.5 hitch 0 fold 75
+
+  """
+
 // Only A1 has routes both from a gate and to one.
 pub const gated_yard = sleeper + """
   margin 0.15
