@@ -51,8 +51,9 @@ pub fn passes_any(gates: [Gate], from: Point, to: Point) -> Bool {
   gates.any(gate => gate.is_crossed(:inward, from, to) or gate.is_crossed(:outward, from, to))
 }
 
-// Says whether a rig stands in the opening, with its front outside and some other part inside. A
-// rig that's on its way out, and has yet to bring its tractor's rear axle through, doesn't.
+// Says whether a rig is partly in by this gate from outside, with its nose or with its tail. The
+// first body that stands in the opening is then led from the outer side, by the tractor's rear axle
+// or by its hitch. A rig whose nose or tail only pokes out of the yard is led from the inner side.
 pub fn Gate.is_straddled(self, rig: Rig, pose: Pose) -> Bool {
   body = rig.outlines(pose).find_where(outline => outline.gap(@opening()) == 0.0) else return false
   axle = pose.axles[body]
@@ -60,15 +61,24 @@ pub fn Gate.is_straddled(self, rig: Rig, pose: Pose) -> Bool {
   @depth(lead) <= max_outer_depth and @rig_depth(rig, pose) > max_outer_depth
 }
 
+pub fn straddles_any(gates: [Gate], rig: Rig, pose: Pose) -> Bool {
+  gates.any(gate => gate.is_straddled(rig, pose))
+}
+
 // Says whether a rig comes in by one of the gates, or leaves by one. With no gates, it needn't.
+// gating.stet says how the search keeps to this.
 pub fn are_used(gates: [Gate], track: Track, direction: Direction) -> Bool {
   claim result == keeps_to_gates(track, gates, direction)
 
   if gates.is_empty() { return true }
   step = outermost_passing(gates, track, direction) else return false
-  outer_pose = track.pose(if direction is :inward { 0 } else { track.steps.size })
   gates.any(gate => gate.is_used(track, direction, step))
-    and not gates.any(gate => gate.is_straddled(track.rig, outer_pose))
+    and not straddles_any(gates, track.rig, outer_pose(track, direction))
+}
+
+// Returns the start of a way in, or the end of a way out.
+fn outer_pose(track: Track, direction: Direction) -> read Pose {
+  track.pose(if direction is :inward { 0 } else { track.steps.size })
 }
 
 // Returns the first step of a way in that passes a gate, or the last such step of a way out.
@@ -95,13 +105,8 @@ fn Gate.is_used(self, track: Track, direction: Direction, step: Int) -> Bool {
   require 0 <= step < track.steps.size
   claim result == goes_through(track, self, direction, step)
 
-  outer_end = match direction {
-    :inward => 0
-    :outward => track.steps.size
-  }
-
   @allows(direction)
-    and @rig_depth(track.rig, track.pose(outer_end)) <= max_outer_depth
+    and @rig_depth(track.rig, outer_pose(track, direction)) <= max_outer_depth
     and @is_crossed(direction, track.pose(step).axles[0].at, track.pose(step + 1).axles[0].at)
 }
 

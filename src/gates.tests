@@ -5,7 +5,8 @@ import ./model
 import ./readouts { failures_in, report_on, summary_in }
 import ./tracks { Gear }
 import ./samples {
-  at_origin, between, double, driven_track, extreme, gated_yard, semi, sleeper, truck, van,
+  at_origin, between, double, driven_track, extreme, gate_near, gated_yard, semi, sleeper, truck,
+  van,
 }
 
 // This shares no geometry with the program. It follows an exit backward, so that either way the
@@ -37,13 +38,6 @@ fn opening_of(gate: Gate) -> model.Polygon {
 
 fn is_outside(spot: Point, gate: Gate) -> Bool {
   model.is_inside(spot, model.rectangle(gate.middle.at, gate.middle.heading, 900.0, 0.0, 1800.0))
-}
-
-fn gate_near(edit rng: random.Rng, track: Track) -> Gate {
-  axle = track.pose(rng.below(track.steps.size + 1)).axles[0]
-  at = axle.at + point(rng.normal(), rng.normal()) * 3.0
-  heading = axle.heading + F64(rng.below(2)) * 3.14 + 0.5 * rng.normal()
-  Gate { name: "g", middle: Axle(at, heading), width: between(edit rng, 4.0, 12.0) }
 }
 
 test "gates count just when a plain model says that they do" (seed: u64) {

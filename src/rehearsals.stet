@@ -32,9 +32,13 @@ pub data Moment {
   rolled: F64 = 0.0,
   curvature: F64 = 0.0,  // what the driver asked for before the step
   step: F64 = 0.0,       // the length of the step, or 0 at the start of a leg
-  has_passed_gate: Bool = false,
   penalty: F64 = 0.0,
   room: F64 = cushion,  // the least that there was to spare at this step, by any rule
+
+  // Any crossing the right way counts, which is less than the rule for gates asks. That's enough to
+  // drop a nudge that takes the rig round its gate. The sketch's path kept the whole rule, and if
+  // the mended route breaks it in some other way, that fails its real trial.
+  has_crossed_own_gate: Bool = false,
 }
 
 // What a sketch is rehearsed for. A slower pace takes shorter steps.
@@ -126,7 +130,7 @@ fn Stage.drive(
   }
 
   now.note(@room_at_end(sketch, now.pose), 2.0)
-  if not now.has_passed_gate or not now.is_within(limits) { return none }
+  if not now.has_crossed_own_gate or not now.is_within(limits) { return none }
   moments.push(now)
   moments
 }
@@ -164,7 +168,7 @@ fn Stage.step(
   var next = Moment {
     leg: last.leg,
     progress: pursuit.progress(pose, last.progress, rolled - began),
-    has_passed_gate: last.has_passed_gate
+    has_crossed_own_gate: last.has_crossed_own_gate
       or sketch.gate.is_crossed(@direction, last.pose.axles[0].at, pose.axles[0].at),
     pose,
     rolled,

@@ -1,6 +1,7 @@
 // Rigs, legs and obstacles for the tests of several modules.
 import random
 import ./driver
+import ./gates { Gate }
 import ./geometry { Point, Shape, point, toward }
 import ./plans { Leg, Obstacle }
 import ./rigs { Axle, Body, Pose, Rig, Trailer }
@@ -98,6 +99,14 @@ pub fn random_obstacle(edit rng: random.Rng, spot: Point) -> Obstacle {
     2 => Obstacle { kind: :parked, name, shape: Shape.rectangle(spot, axis, 14.0, 2.6) }
     else => Obstacle { kind: :full_slot, name, shape: Shape.rectangle(spot, axis, 17.0, 4.0) }
   }
+}
+
+// Returns a gate that a track may well pass, either way.
+pub fn gate_near(edit rng: random.Rng, track: Track) -> Gate {
+  axle = track.pose(rng.below(track.steps.size + 1)).axles[0]
+  at = axle.at + point(rng.normal(), rng.normal()) * 3.0
+  heading = axle.heading + F64(rng.below(2)) * 3.14 + 0.5 * rng.normal()
+  Gate { name: "g", middle: Axle(at, heading), width: between(edit rng, 4.0, 12.0) }
 }
 
 pub fn leg(gear: Gear, pairs: [(F64, F64)]) -> Leg {

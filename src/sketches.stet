@@ -2,7 +2,8 @@
 // gates, once for all the slots, and a fine one grows out of each slot. A sketch follows both to a
 // place where they meet. It isn't exact there, and no driver has tried it.
 import ./driver
-import ./gates { Direction, Gate, passes_any }
+import ./gates { Direction, Gate, straddles_any }
+import ./gating { comes_in_first }
 import ./geometry { Point, Shape, point }
 import ./ground { Ground, floor }
 import ./maneuvers { first_parked_body }
@@ -47,7 +48,7 @@ pub fn Roads.new(
     }
   }
 
-  roots.retain(root => not gates.any(gate => gate.is_straddled(ground.rig, root.pose)))
+  roots.retain(root => not straddles_any(gates, ground.rig, root.pose))
 
   time: Time = if direction is :inward { :onward } else { :backward }
   tree = Tree(ground, time, 1.0, roots, gates, Shape.around(slots))
@@ -260,7 +261,12 @@ fn Roads.sketch(self, slot: Shape, near_slot: [Node], road: [Node]) -> Sketch? {
   }
 
   start = first[first.size - 1].pose
-  if road[0].gate_ahead is not none and not @keeps_to(gate, start, stops) { return none }
+  if road[0].gate_ahead is not none {
+    var path = [start.axles[0].at] + stops.map(stop => stop.pose.axles[0].at)
+    if @direction is :outward { path.reverse() }
+    if not comes_in_first(@gates, gate, path) { return none }
+  }
+
   var legs = legs_through(@ground.rig, start, stops)
   if @direction is :inward and near_slot[near_slot.size - 1].cost == 0.0 {
     edit last = legs[legs.size - 1]
@@ -269,22 +275,6 @@ fn Roads.sketch(self, slot: Shape, near_slot: [Node], road: [Node]) -> Sketch? {
   }
 
   Sketch { start, legs, gate, cost: near_slot[0].cost + road[0].cost }
-}
-
-// Says whether this gate is the first that an entry passes, or the last for an exit, the right way.
-fn Roads.keeps_to(self, gate: Gate, start: Pose, stops: [Stop]) -> Bool {
-  var from = start.axles[0].at, is_kept = false
-  for stop in stops {
-    to = stop.pose.axles[0].at
-    if passes_any(@gates, from, to) {
-      is_kept = gate.is_crossed(@direction, from, to)
-      if @direction is :inward { break }
-    }
-
-    from = to
-  }
-
-  is_kept
 }
 
 fn legs_through(rig: Rig, start: Pose, stops: [Stop]) -> List<Leg> {

@@ -4,7 +4,8 @@
 // A rig can retrace any move in the other gear. So a tree can also grow back in time, from where
 // the rig should end up to all the poses that lead there.
 import math { tau }
-import ./gates { Gate, passes_any }
+import ./gates { Gate }
+import ./gating { passing }
 import ./geometry { Point, Shape, point }
 import ./ground { Ground, floor, max_room }
 import ./moves { Steering }
@@ -22,6 +23,9 @@ const comfortable_room = 0.8
 // Going back out by a gate, or changing gear before going in, is a last resort. That also has the
 // yard covered before the ground around it.
 const outside_cost = 1000.0
+
+// Until it's in, a rig keeps within its own length of its gate, plus this many meters.
+const outside_reach = 10.0
 
 // A node waits its turn as if each meter to the focus cost this much.
 const focus_pull = 1.3
@@ -161,7 +165,7 @@ fn Tree.node_like(self, node: Node) -> Int? {
 fn Tree.add(edit self, take node: Node) {
   if not @has_use_for(node) { return }
   index = @node_like(node) else @nodes.size
-  at = node.pose.axles[0].at
+  at = node.spot()
   @districts.add(district_of(at))
   pull = focus_pull * (@focus?.distance_to(at) else 0.0)
   @queue.push((node.cost + pull, index), (a, b) => a < b)
@@ -203,8 +207,16 @@ fn Tree.move(self, ground: Ground, parent: Int, gear: Gear, turn: F64) -> Node? 
   }
 
   @classify(ground, edit node, room)
-  @pass_gates(from, edit node)
-  if @has_strayed(rig, from, node) or not @has_use_for(node) { return none }
+  if from.gate_ahead is some(own) {
+    match passing(@gates, @gates[own], from.spot(), node.spot()) {
+      :not_yet => if is_far_from(@gates[own], rig, node.spot()) { return none }
+      :by_own_gate => node.gate_ahead = none
+      :against_rule => return none
+    }
+  }
+
+  if @is_last_resort(from, node) { node.cost += outside_cost }
+  if node.is_out_of_range() or not @has_use_for(node) { return none }
 
   // Most moves end where a cheaper one has, so the costly test of the way there comes last.
   for pose in poses {
@@ -215,6 +227,9 @@ fn Tree.move(self, ground: Ground, parent: Int, gear: Gear, turn: F64) -> Node? 
 
   node
 }
+
+// Returns where the tractor's rear axle is.
+fn Node.spot(self) -> Point { @pose.axles[0].at }
 
 fn Node.changes_gear(self, gear: Gear) -> Bool { @gear is not none and @gear != gear }
 
@@ -236,23 +251,20 @@ fn Node.cost_of_move(self, gear: Gear, turn: F64, length: F64) -> F64 {
   length * (per_meter + 0.2 * turn * turn) + change
 }
 
-fn Tree.pass_gates(self, parent: Node, edit node: Node) {
-  (from, to) = (parent.pose.axles[0].at, node.pose.axles[0].at)
-  if node.gate_ahead is some(gate) {
-    if node.gear_changes > parent.gear_changes { node.cost += outside_cost }
-    if @gates[gate].is_crossed(:inward, from, to) { node.gate_ahead = none }
-  } else if @gates.any(gate => gate.is_crossed(:outward, from, to)) {
-    node.cost += outside_cost
-  }
+// The rule for gates allows these moves, but a driver would rather not make them.
+fn Tree.is_last_resort(self, parent: Node, node: Node) -> Bool {
+  if parent.gate_ahead is not none { return node.gear_changes > parent.gear_changes }
+  @gates.any(gate => gate.is_crossed(:outward, parent.spot(), node.spot()))
 }
 
-// A rig stays where a plan can give its waypoints. Until it has gone in by its gate, it stays near
-// that, and passes no gate in any other way.
-fn Tree.has_strayed(self, rig: Rig, parent: Node, node: Node) -> Bool {
-  at = node.pose.axles[0].at
-  gate = node.gate_ahead else return at.max_abs_component() > max_meters
-  @gates[gate].opening().distance_to(at) > rig.rough_length() + 10.0
-    or passes_any(@gates, parent.pose.axles[0].at, at)
+fn is_far_from(gate: Gate, rig: Rig, spot: Point) -> Bool {
+  gate.opening().distance_to(spot) > rig.rough_length() + outside_reach
+}
+
+// A rig stays where a plan can give its waypoints. One that has a gate ahead is held near that
+// instead.
+fn Node.is_out_of_range(self) -> Bool {
+  @gate_ahead is none and @spot().max_abs_component() > max_meters
 }
 
 // The driver has trouble setting off with its hitches bent, and more with each trailer.
