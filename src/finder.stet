@@ -8,7 +8,8 @@ import ./parser
 import ./plans { Finding, Leg, Plan, Route, Slot, Trip, default_corner_radius }
 import ./rehearsals { Stage }
 import ./rigs { Axle, Pose, Rig }
-import ./sketches { Roads, Sketch, parked }
+import ./sketches { Roads, Sketch }
+import ./stands { parked }
 import ./survey { obstacles_for, try_entry, try_exit, verdict_on, visits_to }
 import ./tracks { Gear }
 import ./trees { Node, Time, Tree, max_gear_changes }

@@ -5,9 +5,10 @@
 // rule serves for both. The rig has to stand outside its own gate there, and partly in by no other.
 // Then the first gate that its tractor's rear axle passes has to be that one, inward.
 //
-// The roads begin only where a rig stands like that. They ask `passing` of each move until they're
-// in, and a sketch that leaves them before then is checked by `comes_in_first`. Mending bends a
-// sketch, and a rehearsal then asks less than all this, as `Moment.has_crossed_own_gate` explains.
+// The roads begin at `stands.outside`, where a rig stands like that. They ask `passing` of each
+// move until they're in, and a sketch that leaves them before then is checked by `comes_in_first`.
+// Mending bends a sketch, and a rehearsal then asks less than all this, as
+// `Moment.has_crossed_own_gate` explains.
 import ./gates { Gate, passes_any }
 import ./geometry { Point }
 

@@ -7,7 +7,8 @@ import ./ground { Ground }
 import ./maneuvers
 import ./plans { Leg }
 import ./rigs { Pose }
-import ./sketches { Sketch, room_in }
+import ./sketches { Sketch }
+import ./stands { room_in }
 
 // Having less than this many meters to spare is penalized, though it passes.
 const cushion = 0.15

@@ -2,15 +2,15 @@
 // gates, once for all the slots, and a fine one grows out of each slot. A sketch follows both to a
 // place where they meet. It isn't exact there, and no driver has tried it.
 import ./driver
-import ./gates { Direction, Gate, straddles_any }
+import ./gates { Direction, Gate }
 import ./gating { comes_in_first }
-import ./geometry { Point, Shape, point }
+import ./geometry { Point, Shape }
 import ./ground { Ground, floor }
-import ./maneuvers { first_parked_body }
 import ./plans { Leg, default_corner_radius }
 import ./rigs { Axle, Pose, Rig }
+import ./stands { outside }
 import ./tracks { Gear }
-import ./trees { Node, Time, Tree, cost_of_gear_change, gear_change_cost, max_gear_changes }
+import ./trees { Node, Time, Tree, cost_of_gear_change, max_gear_changes }
 
 // The two trees may be this many meters apart where they meet, at a cost that grows with that.
 const max_mismatch = 3.0
@@ -18,10 +18,6 @@ const mismatch_cost = 8.0
 
 // A sketch's straight runs are within this many meters of the path that they stand for.
 const sketch_tolerance = 0.2
-
-// A rig is tried at this many distances from a gate across its street, and this many along it.
-const street_lanes = 24
-const street_places = 8
 
 pub data Sketch { start: Pose, legs: List<Leg>, gate: Gate, cost: F64 = 0.0 }
 
@@ -40,16 +36,7 @@ pub fn Roads.new(
   slots: [Shape],
 ) -> Roads {
   gates = all_gates.filter(gate => gate.allows(direction))
-  var roots = List<Node>()
-  for index, gate in gates {
-    roots.append(outside(ground.rig, gate, index, direction))
-    if not has_room_to_start_square(ground, gate) {
-      roots.append(along_street(ground, gate, index, direction))
-    }
-  }
-
-  roots.retain(root => not straddles_any(gates, ground.rig, root.pose))
-
+  roots = outside(ground, gates, direction)
   time: Time = if direction is :inward { :onward } else { :backward }
   tree = Tree(ground, time, 1.0, roots, gates, Shape.around(slots))
   Roads { ground, direction, gates, tree }
@@ -60,112 +47,6 @@ pub fn Roads.grow(edit self, size: Int) { @tree.grow(@ground, size) }
 // If this is false, there's no use in growing a tree from the slot.
 pub fn Roads.comes_near(self, slot: Shape) -> Bool {
   @tree.comes_near(slot, @ground.rig.rough_length())
-}
-
-// Returns poses just outside a gate. These entries start square to it, but an exit may end at an
-// angle, or back out.
-fn outside(rig: Rig, gate: Gate, index: Int, direction: Direction) -> List<Node> {
-  angles: List<F64> = match direction {
-    :inward => [0.0]
-    :outward => [180.0, 150.0, 210.0, 120.0, 240.0, 90.0, 270.0, 0.0]
-  }
-
-  lanes = min(floor(gate.width / 3.0), 20)
-  var roots = List<Node>()
-  for degrees in angles {
-    heading = gate.middle.heading + degrees.to_radians()
-    depth = gate.rig_depth(rig, rig.straight_pose(Axle(gate.middle.at, heading)))
-    aside = degrees.to_radians().sin()
-    for lane in -lanes..=lanes {
-      across = gate.width * F64(lane) / F64(2 * lanes + 1) + aside * rig.rough_length()
-      for setback in [0.3, 4.0, 8.0] {
-        at = gate.middle.at + point(-depth - setback, across).rotate(gate.middle.facing)
-        cost = setback + 0.3 * F64(lane.abs()) + 15.0 * aside.abs()
-        roots.push(Node { pose: rig.straight_pose(Axle(at, heading)), cost, gate_ahead: index })
-      }
-    }
-  }
-
-  roots
-}
-
-// Says whether a rig can stand just outside a gate, and roll straight on between its posts.
-fn has_room_to_start_square(ground: Ground, gate: Gate) -> Bool {
-  outside(ground.rig, gate, 0, :inward).any(root => {
-    tractor = root.pose.axles[0]
-    run = -gate.rig_depth(ground.rig, root.pose)
-    in_gate = ground.rig.straight_pose(Axle(tractor.at + tractor.facing * run, tractor.heading))
-    ground.room(root.pose, 1.0) >= 0.0 and ground.room(in_gate, 1.0) >= 0.0
-  })
-}
-
-// Returns the directions in which a gate's street may run, likeliest first. Its far side is taken
-// to be the longest thing across from the gate.
-fn street_axes(ground: Ground, gate: Gate) -> List<Point> {
-  Axle { at, facing, .. } = gate.middle
-  straight_out = Shape.segment(at, at - facing * ground.rig.rough_length())
-  across = ground.shapes.filter(shape => shape.half_length > 0.0 and shape.gap(straight_out) == 0.0)
-  far_side = across.max_by(shape => shape.half_length) else return [facing.perpendicular()]
-  [far_side.axis, facing.perpendicular()]
-}
-
-// Returns poses in the street on either side of a gate. They face toward it for an entry, and away
-// from it for an exit.
-fn along_street(ground: Ground, gate: Gate, index: Int, direction: Direction) -> List<Node> {
-  (rig, middle, length) = (ground.rig, gate.middle, ground.rig.rough_length())
-  var roots = List<Node>()
-  for rank, axis in street_axes(ground, gate) {
-    across = axis.perpendicular() * -axis.cross(middle.facing).sign()
-    for along in [axis, -axis] {
-      facing = if direction is :inward { -along } else { along }
-      for lane in 0..street_lanes {
-        setback = length * F64(lane) / F64(street_lanes)
-        for place in 0..=street_places {
-          distance = (length + gate.width / 2.0) * F64(place) / F64(street_places)
-          at = middle.at + across * setback + along * distance
-          pose = rig.straight_pose(Axle(at, facing.y.atan2(facing.x)))
-          if gate.rig_depth(rig, pose) > -0.3 { continue }
-          roots.push(Node { pose, cost: 15.0 + 30.0 * F64(rank) + setback, gate_ahead: index })
-        }
-      }
-    }
-  }
-
-  roots
-}
-
-// Returns where a rig may stand after coming into a slot in this gear. It's best centered.
-pub fn parked(rig: Rig, slot: Shape, gear: Gear) -> List<Node> {
-  facing = slot.axis * gear.sign
-  heading = facing.y.atan2(facing.x)
-  leader = rig.straight_pose(Axle(point(0.0, 0.0), heading)).axles[driver.leading_body(rig, gear)]
-  centered = maneuvers.parking_spot(rig, gear, slot) - leader.at
-  spare = room_in(slot, rig, rig.straight_pose(Axle(centered, heading)))
-  if spare.x < 0.0 or spare.y < 0.0 { return [] }
-
-  var roots = List<Node>()
-  for along in [0.0, -0.7, 0.7] {
-    for across in [0.0, -0.6, 0.6] {
-      at = centered + spare.times(point(along, across)).rotate(slot.axis)
-      cost = if along == 0.0 and across == 0.0 { 0.0 } else { gear_change_cost }
-      roots.push(Node { pose: rig.straight_pose(Axle(at, heading)), cost, gear })
-    }
-  }
-
-  roots
-}
-
-// Returns how far what has to be parked is from a slot's ends, and from its sides.
-pub fn room_in(slot: Shape, rig: Rig, pose: Pose) -> Point {
-  var reach = point(0.0, 0.0)
-  for body in first_parked_body(rig)..rig.body_count() {
-    for corner in rig.outline(pose, body).corners() {
-      offset = corner - slot.center
-      reach = reach.max(point(slot.axis.dot(offset), slot.axis.cross(offset)).abs())
-    }
-  }
-
-  point(slot.half_length, slot.half_width) - reach
 }
 
 // Returns up to `count` sketches by way of a slot's tree, cheapest first, no two of them alike.
@@ -268,7 +149,7 @@ fn Roads.sketch(self, slot: Shape, near_slot: [Node], road: [Node]) -> Sketch? {
   }
 
   var legs = legs_through(@ground.rig, start, stops)
-  if @direction is :inward and near_slot[near_slot.size - 1].cost == 0.0 {
+  if near_slot[near_slot.size - 1].is_centered {
     edit last = legs[legs.size - 1]
     _ = last.waypoints.pop()
     last.parks_in = slot

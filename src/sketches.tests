@@ -1,5 +1,7 @@
+import ./geometry { point }
 import ./parser
 import ./samples { lane_yard, sleeper, van }
+import ./stands { parked }
 import ./survey
 
 fn sketches_for(text: Str, direction: Direction, gear: Gear) -> List<Sketch> {

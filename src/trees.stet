@@ -67,6 +67,7 @@ pub data Node {
   level: Int = 0,           // how large its cell and its moves are
   bend: Int = 0,            // the angle from its tractor to its last trailer, in coarse steps
   is_settled: Bool = false,
+  is_centered: Bool = false,  // it's a root just where `park` would leave the rig
 }
 
 // Where a tractor stands. A cell has one node for each way that the rig can be bent.
