@@ -8,7 +8,8 @@ import ./parser
 import ./plans { Finding, Leg, Plan, Route, Slot, Trip, default_corner_radius }
 import ./rehearsals { Stage }
 import ./rigs { Axle, Pose, Rig }
-import ./sketches { Roads, Sketch }
+import ./roads { Roads }
+import ./sketches { Sketch }
 import ./stands { parked }
 import ./survey { obstacles_for, try_entry, try_exit, verdict_on, visits_to }
 import ./tracks { Gear }
