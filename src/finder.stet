@@ -1,19 +1,19 @@
 // Searches for a way from a gate into each slot, and back out. It only proposes routes, which are
 // then tried as drawn ones are.
-import ./fitting { fit, most_promising, to_centimeters }
+import ./fitting { fit, most_promising }
 import ./gates { Direction }
-import ./geometry { Point, Shape }
 import ./ground { Ground }
 import ./parser
-import ./plans { Finding, Leg, Plan, Route, Slot, Trip, default_corner_radius }
+import ./plans { Finding, Plan, Route, Slot, Trip }
 import ./rehearsals { Stage }
-import ./rigs { Axle, Pose, Rig }
+import ./rigs { Pose, Rig }
 import ./roads { Roads }
 import ./sketches { Sketch }
+import ./spelling { spell_entry, spell_exit }
 import ./stands { parked }
 import ./survey { obstacles_for, try_entry, try_exit, verdict_on, visits_to }
 import ./tracks { Gear }
-import ./trees { Node, Time, Tree, max_gear_changes }
+import ./trees { Node, Time, Tree }
 
 // How hard to look for one route. Work is counted and not timed, so that a report never varies.
 data Effort {
@@ -156,8 +156,7 @@ fn Search.roads_for(self, direction: Direction) -> read Roads { @roads[Int(direc
 fn Search.way_in(self, gears: [Gear]) -> WayIn? {
   roots = gears.map(gear => parked(@rig, @slot.shape, gear))
   @way(:inward, roots, sketch => {
-    head = "entry found-{@rig.name} for {@name} {spell_start(sketch.start.axles[0])}"
-    lines = "{head}\n{spell_legs(sketch.legs)}"
+    lines = spell_entry(sketch, @rig.name, @name)
     trip = (try @read(lines)).entries[0]
     WayIn { end: try @end_of(trip), trip, lines }
   })
@@ -165,7 +164,7 @@ fn Search.way_in(self, gears: [Gear]) -> WayIn? {
 
 fn Search.way_out(self, start: Pose) -> WayOut? {
   @way(:outward, [[Node { pose: start }]], sketch => {
-    lines = "exit found-{@rig.name} for {@name}\n{spell_legs(sketch.legs)}"
+    lines = spell_exit(sketch, @rig.name, @name)
     route = (try @read(lines)).exits[0]
     if @leaves(start, route) { WayOut { route, lines } } else { none }
   })
@@ -214,24 +213,3 @@ fn Search.leaves(self, start: Pose, route: Route) -> Bool {
 fn Search.read(self, lines: Str) -> Slot? {
   parser.parse_routes(lines, @name, @slot.shape) catch _ { none }
 }
-
-fn spell_start(start: Axle) -> Text {
-  "from {spell(to_centimeters(start.at))} heading {start.heading.to_degrees().round_to(9) + 0.0}"
-}
-
-fn spell_legs(legs: [Leg]) -> Text {
-  require legs.size <= max_gear_changes + 1
-
-  var lines = ""
-  for leg in legs {
-    var words: List<Text> = [leg.gear.name]
-    if leg.corner_radius != default_corner_radius { words.push("radius {leg.corner_radius}") }
-    words.append(leg.waypoints.map(spell))
-    if leg.parks_in is not none { words.push("park") }
-    lines.add("  {words.join(" ")}\n")
-  }
-
-  lines
-}
-
-fn spell(spot: Point) -> Text { "{spot.x},{spot.y}" }

@@ -5,6 +5,7 @@ import ./geometry { Point, point }
 import ./plans { Leg }
 import ./rehearsals { Limits, Rehearsal, Stage }
 import ./sketches { Sketch }
+import ./spelling { to_centimeters }
 
 // Mending stops once there are this many meters to spare.
 const enough_room = 0.05
@@ -206,6 +207,3 @@ fn without_waypoint(leg: Leg, at: Int) -> List<Leg> {
 
   legs
 }
-
-// Adding zero turns -0.0 into 0.0.
-pub fn to_centimeters(spot: Point) -> Point { spot.map(meters => meters.round_to(2) + 0.0) }
