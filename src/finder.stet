@@ -99,7 +99,7 @@ fn advance_all(plan: Plan, rig: Rig, edit wanted: [Progress]) {
   }
 }
 
-fn Progress.is_done(self) -> Bool { not @finding.exits.is_empty() }
+fn Progress.is_done(self) -> Bool { @finding.is_round_trip() }
 
 // Work takes time and memory for each body, so a longer rig gets less of it.
 fn scaled_for(rig: Rig, work: Int) -> Int { work * 2 / max(rig.body_count(), 2) }
@@ -109,44 +109,62 @@ fn ground_for(plan: Plan, rig: Rig, slot: Str?, direction: Direction) -> Ground 
 }
 
 fn Search.advance(self, edit progress: Progress) {
-  // If the rig can't get out after parking in one gear, it may after the other.
-  for index in 0..Gear.all.size {
-    if index == progress.ways_in.size {
-      if index > 0 and not @roads_for(:outward).comes_near(@slot.shape) { break }
-      gears = Gear.all.filter(gear => progress.ways_in.all(way => way.parking_gear() != gear))
-      progress.ways_in.push(@way_in(gears) else break)
-    }
+  @try_found_entries(edit progress)
+  if progress.is_done() { return }
+  if @round_trip_by_drawn_entry(progress.ways_in) is some(finding) { progress.finding = finding }
+}
 
-    finding = @finding_after(progress.ways_in[index])
-    if index == 0 or not finding.exits.is_empty() { progress.finding = finding }
+// Looks for an exit after each entry that earlier searches found, and then after new ones.
+fn Search.try_found_entries(self, edit progress: Progress) {
+  for entry in copy progress.ways_in {
+    progress.consider(@finding_after(entry))
     if progress.is_done() { return }
   }
 
-  // A drawn entry may reach a place that no found one does.
-  var dead_ends = progress.ways_in.map(way => way.end.axles[0].at)
-  for trip in @slot.entries {
-    end = @end_of(trip) else continue
-    if dead_ends.any(spot => (spot - end.axles[0].at).length() < 0.1) { continue }
-    if @way_out(end) is some(exit) {
-      progress.finding = Finding { entries: [trip], exits: [exit.route], lines: exit.lines }
-      return
-    }
-
-    dead_ends.push(end.axles[0].at)
+  while not progress.is_done() and @another_way_in(progress.ways_in) is some(entry) {
+    progress.consider(@finding_after(entry))
+    progress.ways_in.push(entry)
   }
+}
+
+// Until there's a round trip, the first entry that was found is the one to show.
+fn Progress.consider(edit self, take finding: Finding) {
+  if @finding.entry is none or finding.is_round_trip() { @finding = finding }
+}
+
+// If the rig can't get out after parking in one gear, it may after the other, so long as the roads
+// out come near the slot at all.
+fn Search.another_way_in(self, known: [WayIn]) -> WayIn? {
+  gears = Gear.all.filter(gear => known.all(way => way.parking_gear() != gear))
+  if gears.is_empty() { return none }
+  if not known.is_empty() and not @roads_for(:outward).comes_near(@slot.shape) { return none }
+  @way_in(gears)
 }
 
 // Adds a found exit to a found entry, or else a drawn one, if any passes.
 fn Search.finding_after(self, entry: WayIn) -> Finding {
-  var finding = Finding { entries: [entry.trip], lines: entry.lines }
   if @way_out(entry.end) is some(exit) {
-    finding.exits.push(exit.route)
-    finding.lines += exit.lines
-  } else if @slot.exits.first_where(route => @leaves(entry.end, route)) is some(drawn) {
-    finding.exits.push(drawn)
+    return Finding { entry: entry.trip, exit: exit.route, lines: entry.lines + exit.lines }
   }
 
-  finding
+  drawn: read Route? = @slot.exits.first_where(route => @leaves(entry.end, route))
+  Finding { entry: entry.trip, exit: drawn, lines: entry.lines }
+}
+
+// A drawn entry may reach a place that no found one does, and have a way out from there.
+fn Search.round_trip_by_drawn_entry(self, found: [WayIn]) -> Finding? {
+  var dead_ends = found.map(way => way.end.axles[0].at)
+  for trip in @slot.entries {
+    end = @end_of(trip) else continue
+    if dead_ends.any(spot => (spot - end.axles[0].at).length() < 0.1) { continue }
+    if @way_out(end) is some(exit) {
+      return Finding { entry: trip, exit: exit.route, lines: exit.lines }
+    }
+
+    dead_ends.push(end.axles[0].at)
+  }
+
+  none
 }
 
 fn WayIn.parking_gear(self) -> Gear { @trip.route.legs[@trip.route.legs.size - 1].gear }

@@ -90,5 +90,5 @@ test "a found entry gets a drawn exit, if no exit is found" {
   searcher = Search { plan, rig, roads, effort: Effort { ..quick, nodes: 10 }, name: "A", slot }
   entry = WayIn { trip: slot.entries[0], lines: "entry", end: try searcher.end_of(slot.entries[0]) }
   expect searcher.finding_after(entry)
-    == Finding { entries: [entry.trip], exits: [slot.exits[1]], lines: "entry" }
+    == Finding { entry: entry.trip, exit: slot.exits[1], lines: "entry" }
 }

@@ -34,9 +34,9 @@ pub data Slot {
   is_searched: Bool = false,
 }
 
-// What a search proposes for a slot: at most one entry and one exit, of which one may be a drawn
-// one. The lines give those that aren't.
-pub data Finding { entries: List<Trip> = [], exits: List<Route> = [], lines: Text = "" }
+// What a search proposes for a slot. It has an exit only if it has an entry, and one of the two may
+// be a drawn one. The lines give those that aren't.
+pub data Finding { entry: Trip? = none, exit: Route? = none, lines: Text = "" }
 
 pub data Plan {
   margin: Millimeters = 0,
@@ -52,8 +52,17 @@ pub fn Obstacle.label(self) -> Text { "{@kind.noun} {@name}" }
 // Returns the middle of the end by which rigs enter.
 pub fn Slot.mouth(self) -> Point { @shape.center - @shape.axis * @shape.half_length }
 
+pub fn Finding.is_round_trip(self) -> Bool { @entry is not none and @exit is not none }
+
 pub fn Finding.routes_for(self, shape: Shape) -> Slot {
-  Slot { shape, entries: @entries, exits: @exits }
+  var slot = Slot { shape }
+  slot.add_routes_of(self)
+  slot
+}
+
+pub fn Slot.add_routes_of(edit self, finding: Finding) {
+  if finding.entry is some(trip) { @entries.push(trip) }
+  if finding.exit is some(route) { @exits.push(route) }
 }
 
 // Drops every route but those into and out of one slot. The other slots stay, since they're full.

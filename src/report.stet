@@ -77,9 +77,7 @@ fn check_rig(plan: Plan, rig: Rig, columns: Int, detail: Detail) -> (Text, Map<T
 // Returns the plan as it would be with the found routes pasted in.
 fn with_findings(take plan: Plan, findings: Map<Text, Finding>) -> Plan {
   for name, edit slot in plan.slots {
-    finding = findings.get(name) else continue
-    slot.entries.extend(finding.entries)
-    slot.exits.extend(finding.exits)
+    if findings.get(name) is some(finding) { slot.add_routes_of(finding) }
   }
 
   plan
