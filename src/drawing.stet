@@ -2,6 +2,7 @@
 import ./geometry { Point, Shape, point }
 import ./maneuvers { Maneuver }
 import ./plans { Kind, Plan, Route }
+import ./rounding { ceil, round }
 import ./survey { Verdict, Visit }
 import ./tracks { stride_mm }
 
@@ -37,7 +38,7 @@ pub fn Drawing.add(edit self, maneuver: Maneuver) {
   }
 
   // It's enough to draw a pose for each half of a cell that the rig moves.
-  steps_apart = whole((@cell_width * 500.0 / F64(stride_mm)).ceil())
+  steps_apart = ceil(@cell_width * 500.0 / F64(stride_mm))
   for step in 0..last_step by steps_apart { @sweep(track.rig.outlines(track.pose(step))) }
   @sweep(track.rig.outlines(track.pose(last_step)))
 }
@@ -124,7 +125,7 @@ fn Drawing.cells_of(self, shape: Shape) -> List<Cell> {
 
   thickness = 2.0 * (min(shape.half_width, shape.half_length) + shape.radius)
   if thickness < @cell_height() or cells.is_empty() {
-    parts = whole((shape.half_length * 2.0 / @cell_width).ceil()) + 1
+    parts = ceil(shape.half_length * 2.0 / @cell_width) + 1
     for part in -parts..=parts {
       cells.push(@cell_at(shape.center + shape.axis * (shape.half_length * F64(part) / F64(parts))))
     }
@@ -136,7 +137,7 @@ fn Drawing.cells_of(self, shape: Shape) -> List<Cell> {
 fn Drawing.cell_height(self) -> F64 { @cell_width * cell_aspect }
 
 fn Drawing.cell_at(self, spot: Point) -> Cell {
-  (whole(spot.x / @cell_width), whole(spot.y / @cell_height()))
+  (round(spot.x / @cell_width), round(spot.y / @cell_height()))
 }
 
 fn Drawing.text(self) -> Text {
@@ -203,8 +204,4 @@ fn extent(plan: Plan) -> F64 {
 
 fn waypoints_of(route: Route) -> List<Shape> {
   route.legs.flat_map(leg => leg.waypoints.map(waypoint => Shape.circle(waypoint, 0.0)))
-}
-
-fn whole(number: F64) -> Int {
-  number.round().to_int() else panic("a plan's numbers are in range")
 }

@@ -4,6 +4,7 @@ import ./clearance { Millimeters }
 import ./geometry { Point, Shape, point }
 import ./pairs { hitting_gap, tested_pairs }
 import ./rigs { Pose, Rig }
+import ./rounding { floor }
 import ./tracks { stride_mm }
 
 // Room is measured up to this many meters.
@@ -113,8 +114,4 @@ fn Ground.square_at(self, spot: Point) -> Int? {
 fn Ground.column_and_row(self, spot: Point) -> (Int, Int) {
   offset = (spot - @southwest) / @square
   (floor(offset.x), floor(offset.y))
-}
-
-pub fn floor(number: F64) -> Int {
-  number.floor().to_int() else panic("a plan's numbers are in range")
 }

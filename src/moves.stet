@@ -1,8 +1,8 @@
 // The short moves that a tree is made of. They're steered directly, and not by the driver.
 import ./driver
 import ./geometry { toward }
-import ./ground { floor }
 import ./rigs { Axle, Pose, Rig, Trailer }
+import ./rounding { floor }
 import ./settling
 
 // More trailers than this can't be kept from folding, when they're pushed in such long steps.

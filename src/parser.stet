@@ -3,6 +3,7 @@ import ./gates { Gate }
 import ./geometry { Point, Shape, toward }
 import ./plans { Leg, Obstacle, Plan, Route, Slot, Trip, default_corner_radius }
 import ./rigs { Axle, Body, Rig, Trailer }
+import ./rounding { ceil }
 import ./statements { Statement, max_meters }
 import ./tracks { Gear }
 
@@ -98,7 +99,7 @@ fn Draft.set_margin(edit self, edit line: Statement) {
   meters = line.parse_number(word, "margin", 0.0, max_meters)
 
   // Round up, but not for the error in a float such as 0.07.
-  @plan.margin = (meters * 1000.0).round_to(6).ceil().to_int() else panic("it's in range")
+  @plan.margin = ceil((meters * 1000.0).round_to(6))
   @has_margin = true
 }
 

@@ -4,8 +4,9 @@
 import ./gates { Direction, Gate }
 import ./gating { comes_in_first }
 import ./geometry { Shape }
-import ./ground { Ground, floor }
+import ./ground { Ground }
 import ./rigs { Axle }
+import ./rounding { floor }
 import ./sketches { Sketch, Stop, legs_through }
 import ./stands { outside }
 import ./trees { Node, Time, Tree, cost_of_gear_change, max_gear_changes }

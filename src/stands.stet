@@ -3,9 +3,10 @@
 import ./driver
 import ./gates { Direction, Gate, straddles_any }
 import ./geometry { Point, Shape, point }
-import ./ground { Ground, floor }
+import ./ground { Ground }
 import ./maneuvers { first_parked_body, parking_spot }
 import ./rigs { Axle, Pose, Rig }
+import ./rounding { floor }
 import ./tracks { Gear }
 import ./trees { Node, gear_change_cost }
 

@@ -7,9 +7,10 @@ import math { tau }
 import ./gates { Gate }
 import ./gating { passing }
 import ./geometry { Point, Shape, point }
-import ./ground { Ground, floor, max_room }
+import ./ground { Ground, max_room }
 import ./moves { Steering }
 import ./rigs { Pose, Rig }
+import ./rounding { floor }
 import ./statements { max_meters }
 import ./tracks { Gear }
 
