@@ -184,12 +184,12 @@ fn extent(plan: Plan) -> F64 {
   var trips = copy plan.through_routes
   for _, slot in plan.slots {
     shapes.push(slot.shape)
-    shapes.append(slot.exits.flat_map(waypoints_of))
+    shapes.append(slot.exits.flat_map(dots_at_waypoints))
     trips.extend(slot.entries)
   }
 
   for trip in trips {
-    shapes.append(waypoints_of(trip.route))
+    shapes.append(dots_at_waypoints(trip.route))
     for rig in plan.rigs { shapes.append(rig.outlines(rig.straight_pose(trip.start))) }
   }
 
@@ -202,6 +202,6 @@ fn extent(plan: Plan) -> F64 {
   max(max(high.x - low.x, high.y - low.y), 1.0)
 }
 
-fn waypoints_of(route: Route) -> List<Shape> {
+fn dots_at_waypoints(route: Route) -> List<Shape> {
   route.legs.flat_map(leg => leg.waypoints.map(waypoint => Shape.circle(waypoint, 0.0)))
 }

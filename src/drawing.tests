@@ -26,9 +26,9 @@ test "the swept ground stops where the maneuver failed" {
 
   route = Route { name: "r", legs: [leg(:forward, [(30.0, 0.0)])] }
 
-  var ground = Drawing { cell_width: 1.0 }
-  ground.add(maneuvers.attempt(semi(), at_origin(semi()), route, :pass_through, plan.obstacles, 0))
-  picture = ground.finish(plan, Map.of_pairs([("A1", Verdict.usable), ("A2", Verdict.trapped)]))
+  var canvas = Drawing { cell_width: 1.0 }
+  canvas.add(maneuvers.attempt(semi(), at_origin(semi()), route, :pass_through, plan.obstacles, 0))
+  picture = canvas.finish(plan, Map.of_pairs([("A1", Verdict.usable), ("A2", Verdict.trapped)]))
   expect picture == """
            |     ###############################
            |
@@ -49,15 +49,15 @@ test "all the ground that a rig sweeps is drawn, and no other" (seed: u64) {
   var rng = random.new(seed)
   track = driven_track(edit rng)
   width = between(edit rng, 0.3, 1.5)
-  var ground = Drawing { cell_width: width }
-  ground.add(Maneuver { route: "r", track, outcome: :passed([]) })
+  var canvas = Drawing { cell_width: width }
+  canvas.add(Maneuver { route: "r", track, outcome: :passed([]) })
 
   bodies = List.filled_by(track.steps.size + 1, steps => model.bodies(track, steps)).join([])
   for _ in 0..20 {
     near = bodies[rng.below(bodies.size)][rng.below(4)] + point(rng.normal(), rng.normal())
-    (column, row) = ground.cell_at(near)
+    (column, row) = canvas.cell_at(near)
     center = point(F64(column) * width, F64(row) * 2.0 * width)
-    if ground.marks.has((column, row)) {
+    if canvas.marks.has((column, row)) {
       // A thin body marks each cell that its center line crosses.
       expect bodies.any(body => model.distance([center; 4], body) <= 1.12 * width)
     } else {
@@ -116,17 +116,17 @@ test "a post that falls between the middles of characters is still drawn" {
 
 test "every shape is drawn where it is, whatever its size and angle" (seed: u64) {
   var rng = random.new(seed)
-  ground = Drawing { cell_width: between(edit rng, 0.05, 5.0) }
+  canvas = Drawing { cell_width: between(edit rng, 0.05, 5.0) }
   for _ in 0..500 {
     at = point(between(edit rng, -99.0, 99.0), between(edit rng, -99.0, 99.0))
-    size = between(edit rng, 0.0, 3.0) * ground.cell_width
+    size = between(edit rng, 0.0, 3.0) * canvas.cell_width
     axis = geometry.toward(between(edit rng, 0.0, 6.3))
     for shape in [Shape.circle(at, size / 2.0), Shape.rectangle(at, axis, size, size)] {
-      cells = ground.cells_of(shape)
+      cells = canvas.cells_of(shape)
       expect not cells.is_empty()
       for (column, row) in cells {
-        center = point(F64(column), F64(row) * 2.0) * ground.cell_width
-        expect shape.distance_to(center) <= 1.12 * ground.cell_width
+        center = point(F64(column), F64(row) * 2.0) * canvas.cell_width
+        expect shape.distance_to(center) <= 1.12 * canvas.cell_width
       }
     }
   }
@@ -160,39 +160,39 @@ test "each name in a row of slots is drawn whole, or not at all" (seed: u64) {
 
 test "nothing that's drawn across a row cuts a name, or is hidden by one" (seed: u64) {
   var rng = random.new(seed)
-  var plan = lettered_row(edit rng), ground = Drawing { cell_width: between(edit rng, 0.5, 3.0) }
+  var plan = lettered_row(edit rng), canvas = Drawing { cell_width: between(edit rng, 0.5, 3.0) }
   for _, slot in plan.slots {
-    spot = slot.shape.center + point(rng.normal(), rng.normal()) * ground.cell_width
+    spot = slot.shape.center + point(rng.normal(), rng.normal()) * canvas.cell_width
     match rng.below(4) {
-      0 => ground.failures.push(spot)
+      0 => canvas.failures.push(spot)
       1 => plan.gates.push(Gate { name: "g", middle: Axle(spot, rng.normal()), width: 6.0 })
       else => plan.obstacles.push(random_obstacle(edit rng, spot))
     }
   }
 
-  picture = ground.finish(plan, Map())
+  picture = canvas.finish(plan, Map())
   for name, _ in plan.slots { expect picture.contains(name) == picture.contains(name[..1]) }
 
   // With slots whose names are too long to be written, only the letters are different.
   plan.slots = Map.of_pairs(plan.slots.map((name, slot) => (name.repeat(99), slot)))
   var unnamed = copy picture
   for letter in ["J", "K", "L", "M", "N"] { unnamed = unnamed.replace(letter, "-") }
-  expect unnamed == ground.finish(plan, Map())
+  expect unnamed == canvas.finish(plan, Map())
 }
 
 test "a character shows a usable slot just if all the slots that share it are usable" (seed: u64) {
   var rng = random.new(seed)
   plan = lettered_row(edit rng)
   verdicts = Map.of(plan.slots.keys(), name => (name, Verdict.all[max(rng.below(7) - 3, 0)]))
-  ground = Drawing { cell_width: between(edit rng, 0.5, 6.0) }
+  canvas = Drawing { cell_width: between(edit rng, 0.5, 6.0) }
   var sharers = Map<Cell, List<Text>>()
   for name, slot in plan.slots {
-    for cell in ground.cells_of(slot.shape) { sharers.get_or_insert(cell, []).push(name) }
+    for cell in canvas.cells_of(slot.shape) { sharers.get_or_insert(cell, []).push(name) }
   }
 
   west = try sharers.map(((column, _), _) => column).min()
   north = try sharers.map(((_, row), _) => row).max()
-  lines = ground.finish(plan, verdicts).lines()
+  lines = canvas.finish(plan, verdicts).lines()
   for (column, row), names in sharers {
     line = lines[north - row]
     mark = line[(try line.find('|')) + 1 + column - west]

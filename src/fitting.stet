@@ -1,9 +1,11 @@
 // Turns a sketch into a route that passes. The driver cuts corners and lags, so the waypoints are
 // nudged at random near each fault, and a nudge is kept if the rehearsal goes better.
 import random
+import ./driver { leading_body }
 import ./geometry { Point, point }
 import ./plans { Leg }
 import ./rehearsals { Limits, Rehearsal, Stage }
+import ./rigs { Rig }
 import ./sketches { Sketch }
 import ./spelling { to_centimeters }
 
@@ -109,7 +111,7 @@ fn improve(
     for _ in 0..patience {
       if budget <= 0 { return }
       fault = rng.choice(faults_in(rehearsal, from)) else return
-      nudge = random_nudge(rehearsal, fault, edit rng)
+      nudge = random_nudge(stage.ground.rig, rehearsal, fault, edit rng)
       if not pursue(stage, edit rehearsal, nudge, horizon, edit budget) {
         _ = pursue(stage, edit rehearsal, nudge.times(-1.0), horizon, edit budget)
       }
@@ -141,12 +143,12 @@ fn pursue(
 
 // Picks waypoints that the rig was steering by at a fault, or shortly before it. Now and then
 // it picks the radius instead.
-fn random_nudge(rehearsal: Rehearsal, fault: Int, edit rng: random.Rng) -> Nudge {
+fn random_nudge(rig: Rig, rehearsal: Rehearsal, fault: Int, edit rng: random.Rng) -> Nudge {
   moments = rehearsal.moments
   rolled = moments[fault].rolled - 5.0 + 15.0 * rng.normal()
   moment = moments[min(moments.partition_point(it => it.rolled < rolled), moments.size - 1)]
   leg = rehearsal.sketch.legs[moment.leg]
-  at = moment.pose.axles[if leg.gear is :forward { 0 } else { moment.pose.axles.size - 1 }].at
+  at = moment.pose.axles[leading_body(rig, leg.gear)].at
   size = min(0.1 - moments[fault].room, 1.0) * (1.2 * rng.normal()).exp()
   nearest = leg.waypoints.find_min_by(waypoint => (waypoint - at).length_squared())
   center = (if rng.chance(0.1) { none } else { nearest })

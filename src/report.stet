@@ -57,20 +57,20 @@ fn check_rig(plan: Plan, rig: Rig, columns: Int, detail: Detail) -> (Text, Map<T
 
   findings = finder.search(plan, rig)
   var maneuvers = Listing(plan.margin, detail)
-  var ground = Drawing(with_findings(plan, findings), columns)
+  var canvas = Drawing(with_findings(plan, findings), columns)
   for trip in plan.through_routes {
     maneuver = survey.check_through_route(plan, rig, trip)
     maneuvers.add_through_route(maneuver)
-    ground.add(maneuver)
+    canvas.add(maneuver)
   }
 
   verdicts = survey.check_slots(plan, rig, findings, (slot, check) => {
     maneuvers.add_slot(slot, check)
-    ground.add_visits(check.drawn)
-    if check.found is some(visits) { ground.add_visits(visits) }
+    canvas.add_visits(check.drawn)
+    if check.found is some(visits) { canvas.add_visits(visits) }
   })
 
-  picture = "{ground.finish(plan, verdicts)}{drawing.legend(plan)}"
+  picture = "{canvas.finish(plan, verdicts)}{drawing.legend(plan)}"
   ("{picture}\n\n{maneuvers.text()}{found_lines(findings)}", verdicts)
 }
 
