@@ -52,10 +52,11 @@ pub fn Drawing.add_visits(edit self, visits: [Visit]) {
 
 // Draws the yard over the swept ground, and returns the picture.
 pub fn Drawing.finish(take self, plan: Plan, verdicts: Map<Text, Verdict>) -> Text {
-  // A character that slots share is `+` only if all of them are usable.
-  for mark in ['+', '-'] {
+  // A character that slots share is `+` only if all of them are usable, so those are filled first.
+  for is_usable in [true, false] {
     for name, slot in plan.slots {
-      if slot_mark(verdicts.get(name)) == mark { @fill(slot.shape, mark) }
+      if (verdicts.get(name) == :usable) != is_usable { continue }
+      @fill(slot.shape, mark_for(:full_slot, is_usable))
     }
   }
 
@@ -66,22 +67,19 @@ pub fn Drawing.finish(take self, plan: Plan, verdicts: Map<Text, Verdict>) -> Te
   // Names come last, so that nothing is drawn over part of one.
   var lettered = Set<Cell>()
   for name, slot in plan.slots {
-    @label(slot.shape, name, slot_mark(verdicts.get(name)), edit lettered)
+    @label(slot.shape, name, mark_for(:full_slot, verdicts.get(name) == :usable), edit lettered)
   }
 
   if @marks.is_empty() { "There's nothing to draw.\n" } else { @text() }
 }
 
-fn slot_mark(verdict: Verdict?) -> Char {
-  if verdict is some(:usable) { '+' } else { '-' }
-}
-
-table mark_for(kind: Kind) -> Char {
-  :fence     => '#'
-  :post      => 'O'
-  :parked    => '%'
-  :full_slot => '-'
-  :gate      => '='
+table mark_for(kind: Kind, is_usable: Bool = false) -> Char {
+  :fence     | _     => '#'
+  :post      | _     => 'O'
+  :parked    | _     => '%'
+  :full_slot | true  => '+'
+  :full_slot | false => '-'
+  :gate      | _     => '='
 }
 
 fn Drawing.sweep(edit self, outlines: [Shape]) {
@@ -96,6 +94,8 @@ fn Drawing.fill(edit self, shape: Shape, mark: Char) {
 }
 
 // Writes a name across the middle of a shape, if it fits there over nothing but the shape's mark.
+// An earlier name may have a `-` or a `+` in it, which looks just like a mark, so `lettered` has
+// the cells that names have taken.
 fn Drawing.label(edit self, shape: Shape, name: Str, mark: Char, edit lettered: Set<Cell>) {
   letters = name.char_list()
   (middle, row) = @cell_at(shape.center)

@@ -137,6 +137,11 @@ test "a slot's name isn't cut short by its neighbor's" {
   expect Drawing { cell_width: 2.0 }.finish(plan, Map()).contains("|A10--\n")
 }
 
+test "a dash in a slot's name isn't taken for room to write its neighbor's" {
+  plan = Plan { slots: Map.of_pairs([("A1-", slot_at(0.0)), ("B", slot_at(2.0))]) }
+  expect Drawing { cell_width: 2.0 }.finish(plan, Map()).contains("|A1-B\n")
+}
+
 // Returns a row of slots at any angle. Each one's name repeats a letter that's its own.
 fn lettered_row(edit rng: random.Rng) -> Plan {
   var plan = Plan {}
