@@ -18,11 +18,9 @@ pub fn first_hit(track: Track) -> Hit? {
   }
 
   rig = track.rig
-  if rig.trailers.size < 2 { return none }
+  tested = tested_pairs(rig)
+  if tested.is_empty() { return none }
 
-  // A plan gives no heights, so a pair that's too close even here is taken to pass one over the
-  // other. The track's own start won't do, since an exit may begin bent.
-  straight = rig.outlines(rig.straight_pose(Axle(point(0.0, 0.0), 0.0)))
   for step in 0..track.steps.size + 1 {
     invariant keeps_apart_before(track, step)
 
@@ -36,26 +34,27 @@ pub fn first_hit(track: Track) -> Hit? {
       }
     }
 
-    prove every a in 0..=rig.trailers.size {
-      every b in a + 2..=rig.trailers.size {
-        (are_close(outlines, a, b) and not are_close(straight, a, b))
-          == hits(rig, track.pose(step), a, b)
-      }
-    }
-
-    (front, back) = first_pair(outlines, straight) else continue
+    (front, back) = tested.first_where(pair => are_close(outlines, pair.0, pair.1)) else continue
     return Hit { step, front, back }
   }
 
   none
 }
 
-// Returns each pair of bodies that could be said to hit each other.
+// Returns each pair of bodies that could be said to hit each other, nearest the front first.
 pub fn tested_pairs(rig: Rig) -> List<(Int, Int)> {
+  claim lists_pairs_before(rig, result, rig.trailers.size + 1, 0)
+
+  // A plan gives no heights, so a pair that's too close even here is taken to pass one over the
+  // other. A track's own start won't do, since an exit may begin bent.
   straight = rig.outlines(rig.straight_pose(Axle(point(0.0, 0.0), 0.0)))
   var tested = List<(Int, Int)>()
   for front in 0..straight.size {
+    invariant lists_pairs_before(rig, tested, front, 0)
+
     for back in front + 2..straight.size {
+      invariant lists_pairs_before(rig, tested, front, back)
+
       if not are_close(straight, front, back) { tested.push((front, back)) }
     }
   }
@@ -63,32 +62,17 @@ pub fn tested_pairs(rig: Rig) -> List<(Int, Int)> {
   tested
 }
 
-// Returns the pair nearest the front that's too close, and isn't when the rig stands straight.
-fn first_pair(outlines: [Shape], straight: [Shape]) -> (Int, Int)? {
-  claim if result is some((front, back)) {
-    0 <= front
-      and front + 1 < back < outlines.size
-      and are_close(outlines, front, back)
-      and not are_close(straight, front, back)
-  }
-
-  claim every front in 0..outlines.size {
-    every back in front + 2..outlines.size {
-      if are_close(outlines, front, back) and not are_close(straight, front, back) {
-        result is some((a, b)) and (a < front or (a == front and b <= back))
+// The list has just the tested pairs that come before this one, in order from the front.
+spec fn lists_pairs_before(rig: Rig, listed: [(Int, Int)], front: Int, back: Int) -> Bool {
+  (every pair in listed { is_tested(rig, pair.0, pair.1) and pair < (front, back) })
+    and (every a in 0..=rig.trailers.size {
+      every b in 0..=rig.trailers.size {
+        if is_tested(rig, a, b) and (a, b) < (front, back) { listed.has((a, b)) }
       }
+    })
+    and every later in 0..listed.size {
+      every earlier in 0..later { listed[earlier] < listed[later] }
     }
-  }
-
-  for front in 0..outlines.size {
-    for back in front + 2..outlines.size {
-      if are_close(outlines, front, back) and not are_close(straight, front, back) {
-        return (front, back)
-      }
-    }
-  }
-
-  none
 }
 
 fn are_close(outlines: [Shape], front: Int, back: Int) -> Bool {
@@ -126,11 +110,14 @@ pub spec fn keeps_apart(track: Track) -> Bool {
   keeps_apart_before(track, track.steps.size + 1)
 }
 
-// Two bodies that aren't hitched together are within 4 cm, and aren't when the rig stands straight.
 spec fn hits(rig: Rig, pose: Pose, front: Int, back: Int) -> Bool {
+  is_tested(rig, front, back) and are_within_4_cm(rig, pose, front, back)
+}
+
+// Two bodies aren't hitched together, and aren't within 4 cm when the rig stands straight.
+spec fn is_tested(rig: Rig, front: Int, back: Int) -> Bool {
   0 <= front
     and front + 1 < back <= rig.trailers.size
-    and are_within_4_cm(rig, pose, front, back)
     and if rig.straight_pose(Axle(point(0.0, 0.0), 0.0)) returns straight {
       not are_within_4_cm(rig, straight, front, back)
     }
