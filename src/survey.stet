@@ -336,13 +336,6 @@ pub fn verdict_on(visits: [Visit]) -> Verdict {
     tried.entry.outcome is :passed(_) and any exit in tried.exits { exit.outcome is :passed(_) }
   }
 
-  // No rig is sent where every way out has failed.
-  claim if every tried in visits {
-    every exit in tried.exits { exit.outcome is :failed(_) }
-  } {
-    result is not :usable
-  }
-
   // The other verdicts say how far the rig got.
   claim (result is :untried) == visits.is_empty()
   claim (result is :usable | :trapped) == any tried in visits { tried.entry.outcome is :passed(_) }
