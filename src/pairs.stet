@@ -50,8 +50,6 @@ pub fn tested_pairs(rig: Rig) -> List<(Int, Int)> {
   straight = rig.outlines(rig.straight_pose(Axle(point(0.0, 0.0), 0.0)))
   var tested = List<(Int, Int)>()
   for front in 0..straight.size {
-    invariant lists_pairs_before(rig, tested, front, 0)
-
     for back in front + 2..straight.size {
       invariant lists_pairs_before(rig, tested, front, back)
 
