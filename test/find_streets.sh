@@ -76,7 +76,8 @@ expect_start() {
 Rig         Verdict   Count  Slots
 sleeper-53  usable   1 of 1  A
 END
-  grep -qE "^entry .* heading $1\$" printed || fail "the heading isn't $1 in $(grep '^entry' printed)"
+  grep -qE "^entry .* heading $1\$" printed ||
+    fail "the heading isn't $1 in $(grep '^entry' printed)"
 }
 
 # In a street of any width, and with either end of it closed, the rig comes from the other end.

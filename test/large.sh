@@ -22,8 +22,9 @@ END
   y=$((y + 45))
 done
 
+usable="$(slots 1 50 A) $(slots 52 100 A) $(slots 1 100 B C D E F G H I J)"
 expect_summary <<END
 Rig         Verdict            Count  Slots
-sleeper-53  usable       999 of 1000  $(slots 1 50 A) $(slots 52 100 A) $(slots 1 100 B C D E F G H I J)
+sleeper-53  usable       999 of 1000  $usable
 sleeper-53  unreachable    1 of 1000  A51
 END

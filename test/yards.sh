@@ -1,4 +1,4 @@
-# What the scripts that check yards share. Each check is of the latest yard, and names it if it fails.
+# What the scripts that check yards share. A check is of the latest yard, and names it on failure.
 
 sleeper='rig sleeper-53
   tractor wheelbase 6 width 2.5 front 1.2 rear 0.9 steering 42
